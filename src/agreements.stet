@@ -1,0 +1,22 @@
+// What the firm has agreed with its customers.
+import ./calendar { InputDate, Schedule }
+
+pub type Money = Decimal(2)
+
+// The limit keeps every total far from overflowing.
+pub const max_price: Money = 999_999_999.99
+pub type Price = Money where 0 <= it <= max_price
+
+// The price is for one whole period.
+pub data Plan { name: Text, price: Price }
+
+pub type Status = not_started | active(Plan) | paused | cancelled
+
+// The status applies from `date` until the next change. Of two on one date, the second wins.
+pub data Change { date: InputDate, status: Status }
+
+// The first change is the agreement's start.
+pub type Timeline = List<Change>
+  where it.size > 0 and every i in 1..it.size { it[i - 1].date <= it[i].date }
+
+pub data Agreement { customer: Text, id: Text, schedule: Schedule, changes: Timeline }

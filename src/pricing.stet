@@ -1,0 +1,125 @@
+// What should have been charged under the agreements.
+import time { Date, DayNumber }
+import ./agreements { Agreement, Change, Money, Price, Status, max_price }
+import ./calendar { InputDate, Period }
+
+// One period of one agreement. Charges and what was billed for them are matched by this.
+pub data Subject { customer: Text, agreement: Text, period: Period }
+
+// A run of days with one status, from `from` up to, but not including, `until`.
+pub data Span { from: DayNumber, until: DayNumber, status: Status }
+
+// `spans` are the reasons for the amount.
+pub data Charge { subject: Subject, amount: Price, spans: List<Span> }
+
+// The price, in cents for a whole period, that applies on a day.
+pub spec fn price_on(changes: [Change], day: Int) -> Int {
+  claim 0 <= result <= max_price.units
+
+  latest = changes.last() else return 0
+  if latest.date.day_number() > day { return price_on(changes[..changes.size - 1], day) }
+  if latest.status is :active(plan) { plan.price.units } else { 0 }
+}
+
+pub spec fn sum_of_prices(changes: [Change], from: Int, until: Int) -> Int {
+  range_list(from, until).sum(day => price_on(changes, day))
+}
+
+// The amount is the average of each day's price, to the nearest cent. Half a cent goes up.
+pub spec fn is_cost_of(amount: Money, changes: [Change], period: Period) -> Bool {
+  days = period.until.day_number() - period.from.day_number()
+  exact = sum_of_prices(changes, period.from.day_number(), period.until.day_number())
+  days > 0 and -days < 2 * (amount.units * days - exact) <= days
+}
+
+fn price_of(status: Status) -> Price {
+  match status {
+    :active(plan) => plan.price
+    :not_started | :paused | :cancelled => 0
+  }
+}
+
+// Returns the span that begins on `from`. It ends at the next change, or else at `limit`.
+fn span_from(changes: [Change], from: DayNumber, limit: DayNumber) -> Span {
+  require from < limit
+  claim result.from == from and from < result.until <= limit
+  claim every day in from..result.until { price_on(changes, day) == price_of(result.status).units }
+
+  var span = Span { from, until: limit, status: :not_started }
+  for at, change in changes {
+    invariant span.from == from and from < span.until <= limit
+    invariant every day in from..span.until {
+      price_on(changes[..at], day) == price_of(span.status).units
+    }
+
+    day = change.date.day_number()
+    if day <= from { span.status = change.status } else { span.until = min(span.until, day) }
+  }
+
+  span
+}
+
+pub fn charge_for(agreement: Agreement, period: Period) -> Charge {
+  require period.from.day_number() < period.until.day_number()
+  claim result.subject == Subject { customer: agreement.customer, agreement: agreement.id, period }
+  claim is_cost_of(result.amount, agreement.changes, period)
+
+  (from, until) = (period.from.day_number(), period.until.day_number())
+  var spans = List<Span>(), day = from, cent_days = 0
+  while day < until {
+    invariant from <= day <= until
+    invariant cent_days == sum_of_prices(agreement.changes, from, day)
+
+    span = span_from(agreement.changes, day, until)
+    spec price = price_of(span.status).units
+    proof sum_is_between(agreement.changes, day, span.until, price, price)
+    proof sum_splits(agreement.changes, from, day, span.until)
+    cent_days += price_of(span.status).units * (span.until - day)
+    day = span.until
+    spans.push(span)
+  }
+
+  // Rounding once, and not for each span, means that splitting a period can't add a cent to it.
+  amount = Money.units(cent_days).div(until - from, :half_up)
+  subject = Subject { customer: agreement.customer, agreement: agreement.id, period }
+  Charge { subject, amount, spans }
+}
+
+// The harm to rule out: paying more than the dearest of a period's days, or less than the cheapest.
+// So a period at one price costs just that price, and one that's all paused or cancelled is free.
+pub proof fn cost_is_between_the_prices(agreement: Agreement, period: Period, low: Int, high: Int) {
+  require period.from.day_number() < period.until.day_number()
+  require every day in period.from.day_number()..period.until.day_number() {
+    low <= price_on(agreement.changes, day) <= high
+  }
+
+  claim if charge_for(agreement, period) returns charge { low <= charge.amount.units <= high }
+
+  sum_is_between(agreement.changes, period.from.day_number(), period.until.day_number(), low, high)
+}
+
+// A period comes due on its first day, and an agreement's first period on the day that it starts.
+pub fn due_periods(agreement: Agreement, today: InputDate) -> List<Period> {
+  agreement.schedule.periods(agreement.changes[0].date, today)
+}
+
+// Lists a charge for every period that has come due, even if it's free.
+pub fn charges_through(agreements: [Agreement], today: InputDate) -> List<Charge> {
+  agreements.flat_map(agreement => {
+    due_periods(agreement, today).map(period => charge_for(agreement, period))
+  })
+}
+
+proof fn sum_is_between(changes: [Change], from: Int, until: Int, low: Int, high: Int) {
+  require from <= until, every day in from..until { low <= price_on(changes, day) <= high }
+  decreases until - from
+  claim low * (until - from) <= sum_of_prices(changes, from, until) <= high * (until - from)
+
+  if from < until { sum_is_between(changes, from, until - 1, low, high) }
+}
+
+proof fn sum_splits(changes: [Change], from: Int, middle: Int, until: Int) {
+  require from <= middle <= until
+  claim sum_of_prices(changes, from, until)
+    == sum_of_prices(changes, from, middle) + sum_of_prices(changes, middle, until)
+}
