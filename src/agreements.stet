@@ -20,3 +20,14 @@ pub type Timeline = List<Change>
   where it.size > 0 and every i in 1..it.size { it[i - 1].date <= it[i].date }
 
 pub data Agreement { customer: Text, id: Text, schedule: Schedule, changes: Timeline }
+
+// The firm or a customer, as a document shows it.
+pub data Party { name: Text, address: List<Text> = [] }
+
+// The whole file of agreements. `customers` is keyed by id, and has every agreement's customer.
+pub data Book {
+  firm: Party,
+  currency: Text,
+  customers: Map<Text, Party>,
+  agreements: List<Agreement>,
+}

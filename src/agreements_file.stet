@@ -1,0 +1,217 @@
+// Reads the hand-edited file of agreements, whose format is in README.md. Anything that it isn't
+// sure of is a mistake, since a guess would end up on an invoice.
+import time { Date }
+import unicode
+import ./agreements { Agreement, Book, Change, Money, Party, Plan, Price, Status, max_price }
+import ./calendar { Frequency, InputDate, Schedule }
+
+// `line` is none if something is missing from the whole file.
+pub data Mistake { line: Int?, message: Text }
+
+type Action = start(Plan) | change(Plan) | pause | resume | cancel
+data Event { line: Int, date: InputDate, action: Action }
+
+// An agreement as it's written, before its events are put in order and checked.
+data Draft {
+  line: Int,
+  customer: Text,
+  id: Text,
+  frequency: Frequency,
+  renewal: InputDate?,
+  events: List<Event> = [],
+}
+
+// The heading that the current line is under. Indentation means nothing.
+type Section = top | firm | customer(Text) | agreement(Text)
+
+type Parser {
+  line: Int = 0,
+  section: Section = :top,
+  firm: Party? = none,
+  currency: Text? = none,
+  customers: Map<Text, Party> = Map(),
+  agreement_ids: Set<(Text, Text)> = Set(),
+  drafts: List<Draft> = [],
+}
+
+pub fn parse(text: Str) -> Book {
+  var parser = Parser {}
+  for index, line in text.trim_prefix("\u{feff}").lines() {
+    parser.line = index + 1
+    parser.read_line(line)
+  }
+
+  firm = parser.firm else fail Mistake { line: none, message: "it needs a line `firm NAME`" }
+  currency = parser.currency
+    else fail Mistake { line: none, message: "it needs a line such as `currency EUR`" }
+  Book { firm, currency, customers: parser.customers, agreements: parser.drafts.map(finish) }
+}
+
+fn Parser.mistake(self, message: Str) -> Mistake { Mistake { line: @line, message } }
+
+// A # inside a line only begins a comment if it stands alone, so that "Suite #4" is an address.
+fn words_before_comment(line: Str) -> List<Str> {
+  var words = List<Str>()
+  for word in unicode.words(line) {
+    if word == "#" or (words.is_empty() and word.starts_with("#")) { break }
+    words.push(word)
+  }
+
+  words
+}
+
+fn Parser.read_line(edit self, line: Str) {
+  // A comment is checked too, since a lone carriage return in it would hide the lines after it.
+  for char in line.chars {
+    if char != '\t' and char.is_unsafe_to_print() { fail @mistake("it has a control character") }
+  }
+
+  words = words_before_comment(line)
+  keyword = words.first() else return
+  rest = words[1..]
+  match keyword {
+    "firm" => @read_firm(rest)
+    "currency" => @read_currency(rest)
+    "customer" => @read_customer(rest)
+    "address" => @read_address(rest)
+    "agreement" => @read_agreement(rest)
+    _ if keyword[0].is_digit() => @read_event(keyword, rest)
+    else => fail @mistake("expected firm, currency, customer, address, agreement or a date")
+  }
+}
+
+fn Parser.read_firm(edit self, words: [Str]) {
+  if words.is_empty() { fail @mistake("expected `firm NAME`") }
+  if @firm is not none { fail @mistake("the firm is given twice") }
+  @firm = Party { name: words.join(" ") }
+  @section = :firm
+}
+
+fn Parser.read_currency(edit self, words: [Str]) {
+  [currency] = words else fail @mistake("expected one word for the currency, such as EUR")
+  if @currency is not none { fail @mistake("the currency is given twice") }
+  @currency = currency
+}
+
+fn Parser.read_customer(edit self, words: [Str]) {
+  [id, _, ..] = words else fail @mistake("expected `customer ID NAME`")
+  if @customers.has(id) { fail @mistake("there's already a customer {id}") }
+  @customers[id] = Party { name: words[1..].join(" ") }
+  @section = :customer(id)
+}
+
+fn Parser.read_address(edit self, words: [Str]) {
+  if words.is_empty() { fail @mistake("expected `address TEXT`") }
+  match @section {
+    :firm => {
+      edit firm = @firm else panic("its heading has been read")
+      firm.address.push(words.join(" "))
+    }
+    :customer(id) => @customers[id].address.push(words.join(" "))
+    :top | :agreement(_) => fail @mistake("an address goes right under the firm or a customer")
+  }
+}
+
+fn Parser.read_agreement(edit self, words: [Str]) {
+  customer = match @section {
+    :customer(id) | :agreement(id) => copy id
+    :top | :firm => fail @mistake("an agreement goes under a customer")
+  }
+
+  renewal: InputDate? = match words {
+    [_, _] => none
+    [_, _, "renewing", date] => @read_date(date)
+    else => fail @mistake("expected `agreement ID FREQUENCY`, and perhaps then `renewing DATE`")
+  }
+
+  id = words[0]
+  frequency = Frequency.from_name(words[1])
+    else fail @mistake("expected monthly, quarterly or yearly, and not {words[1]}")
+  if not @agreement_ids.add((customer, id)) {
+    fail @mistake("{customer} already has an agreement {id}")
+  }
+
+  @drafts.push(Draft { line: @line, customer, id, frequency, renewal })
+  @section = :agreement(customer)
+}
+
+fn Parser.read_event(edit self, date_word: Str, words: [Str]) {
+  date = @read_date(date_word)
+  if @section is not :agreement(_) { fail @mistake("a dated line goes under an agreement") }
+  action: Action = match words {
+    ["start", ..] => :start(@read_plan(words[1..]))
+    ["change", ..] => :change(@read_plan(words[1..]))
+    ["pause"] => :pause
+    ["resume"] => :resume
+    ["cancel"] => :cancel
+    else => fail @mistake(
+      "expected `start PLAN at PRICE`, `change PLAN at PRICE`, `pause`, `resume` or `cancel`"
+    )
+  }
+
+  @drafts[@drafts.size - 1].events.push(Event { line: @line, date, action })
+}
+
+fn Parser.read_date(self, word: Str) -> InputDate {
+  date = Date.parse(word) else fail @mistake("{word} isn't a date, such as 2026-01-31")
+  InputDate.of(date) else fail @mistake("a year has to be from 0001 to 9998")
+}
+
+// The word "at" keeps a price such as "1 200" from being read as part of a name and a smaller
+// price.
+fn Parser.read_plan(self, words: [Str]) -> Plan {
+  if words.size < 3 or words[words.size - 2] != "at" {
+    fail @mistake("expected a plan and its price, such as `Basic hosting at 100.00`")
+  }
+
+  word = words[words.size - 1]
+  price = read_price(word) else fail @mistake("{word} isn't a price from 0.00 to {max_price}")
+  Plan { name: words[..words.size - 2].join(" "), price }
+}
+
+// This refuses "1.200", which is 1200 to some people, and exponents.
+fn read_price(word: Str) -> Price? {
+  (_, cents) = word.cut('.')
+  if cents is some(digits) and digits.size > 2 { return none }
+  if not word.bytes.all(byte => byte.is_digit() or byte == '.') { return none }
+  Price.of(try Money.read(word))
+}
+
+// A change that's entered late may be at the bottom, so the events are taken in order of date.
+fn finish(draft: Draft) -> Agreement {
+  events = draft.events.sorted_by(event => event.date)
+  first = events.first()
+    else fail Mistake { line: draft.line, message: "the agreement has no `start` line" }
+  :start(first_plan) = first.action
+    else fail Mistake { line: first.line, message: "the agreement hasn't started by {first.date}" }
+
+  var plan = copy first_plan, status = Status.active(first_plan)
+  var changes: List<Change> = [Change { date: first.date, status }]
+  for event in events[1..] {
+    if refusal(status, event.action) is some(message) {
+      fail Mistake { line: event.line, message: "by {event.date}, {message}" }
+    }
+
+    if event.action is :change(new_plan) { plan = new_plan }
+    next: Status = match event.action {
+      :change(_) if status is :paused => :paused  // The new plan waits for `resume`.
+      :start(_) | :change(_) | :resume => :active(plan)
+      :pause => :paused
+      :cancel => :cancelled
+    }
+
+    if next != status { changes.push(Change { date: event.date, status: next }) }
+    status = next
+  }
+
+  schedule = Schedule { frequency: draft.frequency, anchor: draft.renewal else first.date }
+  Agreement { customer: draft.customer, id: draft.id, schedule, changes }
+}
+
+table refusal(status: Status, action: Action) -> Str? {
+  :cancelled | _         => "the agreement has been cancelled"
+  _          | :start(_) => "the agreement has already started"
+  :paused    | :pause    => "the agreement is already paused"
+  :active(_) | :resume   => "the agreement isn't paused"
+  _          | _         => none
+}
