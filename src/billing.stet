@@ -1,0 +1,223 @@
+// Compares the charges with the history, and makes the documents that close the gap.
+import time { Date }
+import ./agreements { Book, Money, Party }
+import ./history { Amount, Document, History, Kind, Line }
+import ./pricing { Charge, Subject }
+
+// The claims below hold for each customer as a whole, and for each single period.
+pub type Scope = customer(Text) | subject(Subject)
+
+pub spec fn Scope.counts(self, subject: Subject, cents: Int) -> Int {
+  is_inside = match self {
+    :customer(id) => subject.customer == id
+    :subject(only) => subject == only
+  }
+
+  if is_inside { cents } else { 0 }
+}
+
+pub spec fn charged(charges: [Charge], scope: Scope) -> Int {
+  charges.sum(charge => scope.counts(charge.subject, charge.amount.units))
+}
+
+pub spec fn billed_by(document: Document, lines: [Line], scope: Scope) -> Int {
+  lines.sum(
+    line => scope.counts(
+      document.subject_of(line),
+      if document.kind is :invoice { line.amount.units } else { -line.amount.units },
+    )
+  )
+}
+
+// Invoices minus credit notes, in cents.
+pub spec fn billed(documents: [Document], scope: Scope) -> Int {
+  documents.sum(document => billed_by(document, document.lines, scope))
+}
+
+pub spec fn is_settled(charges: [Charge], documents: [Document]) -> Bool {
+  every scope: Scope { billed(documents, scope) == charged(charges, scope) }
+}
+
+// What was billed for this period is so far from any price that no run can have issued it.
+pub data ImpossibleTotal { subject: Subject }
+
+// What's still to be invoiced for a period. It's negative if too much has been.
+data Difference { subject: Subject, amount: Money }
+
+spec fn owed(differences: [Difference], scope: Scope) -> Int {
+  differences.sum(difference => scope.counts(difference.subject, difference.amount.units))
+}
+
+spec fn total_of(balances: Map<Subject, Money>, scope: Scope) -> Int {
+  balances.entry_list().sum(entry => scope.counts(entry.key, entry.value.units))
+}
+
+// Adds to the history what has to be issued: for each customer, at most one invoice and one credit
+// note, with a line for each period that's wrong.
+pub fn settle(edit history: History, charges: [Charge], book: Book, today: Date) {
+  claim (old history.documents).is_prefix_of(history.documents)
+  claim if succeeds { is_settled(charges, history.documents) }
+
+  // With the claim above, this says that a rerun issues nothing.
+  claim if is_settled(charges, old history.documents) {
+    succeeds and history.documents == old history.documents
+  }
+
+  differences = find_differences(charges, history.documents)
+  groups = differences.group_by(document_key)
+  prove every scope: Scope {
+    owed_in(groups.entry_list(), scope) == owed(differences, scope)
+  } by {
+    sum_by_groups(
+      differences,
+      document_key,
+      groups,
+      difference => scope.counts(difference.subject, difference.amount.units),
+    )
+  }
+
+  for at, group in groups.entry_list() {
+    invariant every scope: Scope {
+      billed(history.documents, scope)
+        == billed(old history.documents, scope) + owed_in(groups.entry_list()[..at], scope)
+    }
+
+    (customer, kind) = group.key
+    history.add(next_document(history, customer, kind, group.value, book, today))
+  }
+}
+
+fn next_document(
+  history: History,
+  customer: Str,
+  kind: Kind,
+  differences: [Difference],
+  book: Book,
+  today: Date,
+) -> Document {
+  proved require every difference in differences {
+    difference.subject.customer == customer and kind_for(difference) == kind
+  }
+
+  claim if succeeds {
+    every scope: Scope {
+      billed_by(result, result.lines, scope) == owed(differences, scope)
+    }
+  }
+
+  var document = Document {
+    kind,
+    number: history.next_number(kind),
+    date: today,
+    currency: book.currency,
+    firm: book.firm,
+    customer,
+    recipient: recipient(customer, book, history),
+    lines: [],
+  }
+
+  for at, difference in differences {
+    invariant every scope: Scope {
+      billed_by(document, document.lines, scope) == owed(differences[..at], scope)
+    }
+
+    subject = difference.subject
+    amount = Amount.of(difference.amount.abs()) else fail ImpossibleTotal { subject }
+    document.lines.push(Line { agreement: subject.agreement, period: subject.period, amount })
+  }
+
+  document
+}
+
+fn find_differences(charges: [Charge], documents: [Document]) -> List<Difference> {
+  claim every scope: Scope {
+    owed(result, scope) == charged(charges, scope) - billed(documents, scope)
+  }
+
+  claim if is_settled(charges, documents) { result.is_empty() }
+
+  balances = find_balances(charges, documents)
+  prove every subject, amount in balances {
+    total_of(balances, :subject(subject)) == amount.units
+  } by {
+    total_of_one(balances, subject)
+  }
+
+  balances.entry_list()
+    .filter(entry => entry.value != 0)
+    .map(entry => Difference { subject: entry.key, amount: entry.value })
+}
+
+// Returns each period's charge, less what has been billed for it.
+fn find_balances(charges: [Charge], documents: [Document]) -> Map<Subject, Money> {
+  claim every scope: Scope {
+    total_of(result, scope) == charged(charges, scope) - billed(documents, scope)
+  }
+
+  var balances = Map<Subject, Money>()
+  for at, charge in charges {
+    invariant every scope: Scope { total_of(balances, scope) == charged(charges[..at], scope) }
+
+    add_to(edit balances, charge.subject, charge.amount)
+  }
+
+  for at, document in documents {
+    invariant every scope: Scope {
+      total_of(balances, scope) == charged(charges, scope) - billed(documents[..at], scope)
+    }
+
+    deduct(edit balances, document)
+  }
+
+  balances
+}
+
+fn deduct(edit balances: Map<Subject, Money>, document: Document) {
+  claim every scope: Scope {
+    total_of(balances, scope)
+      == total_of(old balances, scope) - billed_by(document, document.lines, scope)
+  }
+
+  for at, line in document.lines {
+    invariant every scope: Scope {
+      total_of(balances, scope)
+        == total_of(old balances, scope) - billed_by(document, document.lines[..at], scope)
+    }
+
+    add_to(edit balances, document.subject_of(line), -document.kind.signed(line.amount))
+  }
+}
+
+fn add_to(edit balances: Map<Subject, Money>, subject: Subject, amount: Money) {
+  claim every scope: Scope {
+    total_of(balances, scope) == total_of(old balances, scope) + scope.counts(subject, amount.units)
+  }
+
+  balances.get_or_insert(subject, 0) += amount
+}
+
+// A Map has each key once, so the total for one period is its entry.
+proof fn total_of_one(balances: Map<Subject, Money>, subject: Subject) {
+  require balances.has(subject)
+  claim total_of(balances, :subject(subject)) == balances[subject].units
+}
+
+spec fn owed_in(groups: [MapEntry<(Text, Kind), List<Difference>>], scope: Scope) -> Int {
+  groups.sum(group => owed(group.value, scope))
+}
+
+// Differences with the same key share a document.
+fn document_key(difference: Difference) -> (Text, Kind) {
+  (difference.subject.customer, kind_for(difference))
+}
+
+fn kind_for(difference: Difference) -> Kind {
+  if difference.amount > 0 { :invoice } else { :credit_note }
+}
+
+// A customer who's gone from the agreements is credited at their last known address.
+fn recipient(customer: Str, book: Book, history: History) -> Party {
+  book.customers.get(customer)
+    else history.documents.last_where(document => document.customer == customer)?.recipient
+    else panic("a difference comes from a charge or from a document")
+}

@@ -1,0 +1,60 @@
+import ./agreements_file
+import ./helpers { date }
+import ./pricing
+
+const acme = "customer acme Acme\nagreement web monthly\n2026-04-01 start Basic at 30\n"
+const bo = "customer bo Bo\nagreement web yearly\n2026-05-05 start Basic at 365\n"
+
+// Makes a run, and describes each line that it issues.
+fn History.run(edit self, customers: Str, today: Str) -> List<Text> {
+  book = agreements_file.parse("firm Northwind\ncurrency EUR\n{customers}")
+  before = @documents.size
+  settle(edit self, pricing.charges_through(book.agreements, date(today)), book, date(today))
+  @documents[before..].flat_map(document => document.lines.map(line => {
+    "{document.label()} {document.recipient.name} {line.period.from} {line.amount}"
+  }))
+}
+
+test "each customer gets one invoice for their missing periods, and a rerun issues nothing" {
+  var history = History.new()
+  expect history.run(acme + bo, "2026-05-05") == [
+    "INV-000001 Acme 2026-04-01 30.00",
+    "INV-000001 Acme 2026-05-01 30.00",
+    "INV-000002 Bo 2026-05-05 365.00",
+  ]
+  expect history.run(acme + bo, "2026-05-05") == []
+  expect history.run(acme + bo, "2026-06-01") == ["INV-000003 Acme 2026-06-01 30.00"]
+}
+
+test "a backdated cancellation is credited, and taking it back is invoiced again" {
+  var history = History.new()
+  _ = history.run(acme, "2026-05-01")
+  expect history.run("{acme}2026-04-21 cancel", "2026-06-01")
+    == ["CRN-000001 Acme 2026-04-01 10.00", "CRN-000001 Acme 2026-05-01 30.00"]
+  expect history.run(acme, "2026-06-01") == [
+    "INV-000002 Acme 2026-04-01 10.00",
+    "INV-000002 Acme 2026-05-01 30.00",
+    "INV-000002 Acme 2026-06-01 30.00",
+  ]
+}
+
+test "two corrections that cancel out are both issued" {
+  var history = History.new()
+  _ = history.run(acme, "2026-05-01")
+  changes = "2026-04-01 change Lite at 25\n2026-05-01 change Pro at 35"
+  expect history.run(acme + changes, "2026-05-01")
+    == ["CRN-000001 Acme 2026-04-01 5.00", "INV-000002 Acme 2026-05-01 5.00"]
+}
+
+test "a new billing day credits the old periods, and invoices the new ones" {
+  var history = History.new()
+  _ = history.run(acme, "2026-04-01")
+  expect history.run(acme.replace("monthly", "monthly renewing 2026-04-15"), "2026-04-01")
+    == ["INV-000002 Acme 2026-03-15 13.55", "CRN-000001 Acme 2026-04-01 30.00"]
+}
+
+test "a customer who's gone is credited under their last name" {
+  var history = History.new()
+  _ = history.run(acme, "2026-04-01")
+  expect history.run("", "2026-04-02") == ["CRN-000001 Acme 2026-04-01 30.00"]
+}

@@ -1,0 +1,77 @@
+// The invoices and credit notes that have been issued.
+import time { Date }
+import ./agreements { Money, Party, Price }
+import ./calendar { Period }
+import ./pricing { Subject }
+
+pub table Kind | prefix: Str | title: Str {
+  invoice      | "INV"       | "Invoice"
+  credit_note  | "CRN"       | "Credit note"
+}
+
+// A line is never for nothing, and the kind of its document says which way the money goes.
+pub type Amount = Price where it > 0
+
+pub data Line { agreement: Text, period: Period, amount: Amount }
+
+// A document holds all that it shows, so that no later edit of the agreements can change it.
+pub data Document {
+  kind: Kind,
+  number: Int,
+  date: Date,
+  currency: Text,
+  firm: Party,
+  customer: Text,
+  recipient: Party,
+  lines: List<Line>,
+}
+
+pub fn Document.label(self) -> Text { "{@kind.prefix}-{@number.zero_pad(6)}" }
+
+pub fn Document.subject_of(self, line: Line) -> Subject {
+  Subject { customer: @customer, agreement: line.agreement, period: line.period }
+}
+
+// Returns what an amount on this kind of document adds to the customer's bill.
+pub fn Kind.signed(self, amount: Amount) -> Money {
+  match self {
+    :invoice => amount
+    :credit_note => -amount
+  }
+}
+
+// The documents are in the order in which they were issued.
+pub type History {
+  pub readonly documents: List<Document> = [],
+  invoice_count: Int = 0,
+  credit_note_count: Int = 0,
+}
+  // Each kind is numbered 1, 2, 3 and so on.
+  claim every at, document in @documents {
+    document.number == @documents[..at].count(earlier => earlier.kind == document.kind) + 1
+  }
+  claim @invoice_count == @documents.count(document => document.kind == :invoice)
+  claim @credit_note_count == @documents.count(document => document.kind == :credit_note)
+  // What's been issued never changes.
+  claim every method { (old @documents).is_prefix_of(@documents) }
+
+pub fn History.new() -> History { History {} }
+
+pub fn History.next_number(self, kind: Kind) -> Int {
+  match kind {
+    :invoice => @invoice_count + 1
+    :credit_note => @credit_note_count + 1
+  }
+}
+
+pub fn History.add(edit self, take document: Document) {
+  require document.number == @next_number(document.kind)
+  claim @documents == old @documents + [old document]
+
+  match document.kind {
+    :invoice => @invoice_count += 1
+    :credit_note => @credit_note_count += 1
+  }
+
+  @documents.push(document)
+}
