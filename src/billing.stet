@@ -1,6 +1,7 @@
 // Compares the charges with the history, and makes the documents that close the gap.
 import time { Date }
 import ./agreements { Book, Money, Party }
+import ./explain
 import ./history { Amount, Document, History, Kind, Line }
 import ./pricing { Charge, Subject }
 
@@ -64,6 +65,8 @@ pub fn settle(edit history: History, charges: [Charge], book: Book, today: Date)
   }
 
   differences = find_differences(charges, history.documents)
+  subjects = differences.map(difference => copy difference.subject)
+  reasons = explain.reasons_for(subjects, charges, history.documents)
   groups = differences.group_by(document_key)
   prove every scope: Scope {
     owed_in(groups.entry_list(), scope) == owed(differences, scope)
@@ -83,7 +86,7 @@ pub fn settle(edit history: History, charges: [Charge], book: Book, today: Date)
     }
 
     (customer, kind) = group.key
-    history.add(next_document(history, customer, kind, group.value, book, today))
+    history.add(next_document(history, customer, kind, group.value, reasons, book, today))
   }
 }
 
@@ -92,6 +95,7 @@ fn next_document(
   customer: Str,
   kind: Kind,
   differences: [Difference],
+  reasons: Map<Subject, List<Text>>,
   book: Book,
   today: Date,
 ) -> Document {
@@ -123,7 +127,12 @@ fn next_document(
 
     subject = difference.subject
     amount = Amount.of(difference.amount.abs()) else fail ImpossibleTotal { subject }
-    document.lines.push(Line { agreement: subject.agreement, period: subject.period, amount })
+    document.lines.push(Line {
+      agreement: subject.agreement,
+      period: subject.period,
+      amount,
+      reasons: reasons[subject],
+    })
   }
 
   document

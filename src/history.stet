@@ -12,7 +12,7 @@ pub table Kind | prefix: Str | title: Str {
 // A line is never for nothing, and the kind of its document says which way the money goes.
 pub type Amount = Price where it > 0
 
-pub data Line { agreement: Text, period: Period, amount: Amount }
+pub data Line { agreement: Text, period: Period, amount: Amount, reasons: List<Text> }
 
 // A document holds all that it shows, so that no later edit of the agreements can change it.
 pub data Document {
@@ -27,6 +27,8 @@ pub data Document {
 }
 
 pub fn Document.label(self) -> Text { "{@kind.prefix}-{@number.zero_pad(6)}" }
+
+pub fn Document.total(self) -> Money { @lines.sum(line => line.amount) }
 
 pub fn Document.subject_of(self, line: Line) -> Subject {
   Subject { customer: @customer, agreement: line.agreement, period: line.period }

@@ -1,0 +1,72 @@
+import ./agreements_file
+import ./billing
+import ./helpers { date }
+import ./history { History }
+import ./pricing
+
+const acme = """
+  firm Northwind
+  address 1 Quay Street
+  currency EUR
+  customer acme Acme Ltd
+  address Leeds
+  agreement web monthly renewing 2026-01-01
+  2026-03-31 start Basic at 3100
+  """
+
+// Makes a run with each version of the agreements, and shows the last document.
+fn last_document(versions: [Text], today: Str) -> Text {
+  var issued = History.new()
+  for version in versions {
+    book = agreements_file.parse(version)
+    charges = pricing.charges_through(book.agreements, date(today))
+    billing.settle(edit issued, charges, book, date(today))
+  }
+
+  document(issued.documents.last() else panic("nothing was issued"))
+}
+
+test "an invoice explains a partial period and a whole one" {
+  expect last_document([acme], "2026-04-02") == """
+    Invoice INV-000001                                            2026-04-02
+
+    From: Northwind
+          1 Quay Street
+    To:   Acme Ltd
+          Leeds
+    Ref:  acme
+
+    web, 2026-03-01 to 2026-03-31                                     100.00
+        Not started, for 30 of 31 days (2026-03-01 to 2026-03-30)
+        Basic at 3,100.00, for 1 of 31 days (2026-03-31)
+        By the day, the period costs 100.00
+    web, 2026-04-01 to 2026-04-30                                   3,100.00
+        Basic at 3,100.00, for the whole period
+
+    Total due                                                   EUR 3,200.00
+
+    """
+}
+
+test "a credit note names the documents that it corrects" {
+  versions: List<Text> = [acme, "{acme}\n2026-04-16 pause", "{acme}\n2026-04-01 cancel"]
+  text = last_document(versions, "2026-04-20")
+  expect text.starts_with("Credit note CRN-000002 ")
+  expect text.ends_with("""
+    web, 2026-04-01 to 2026-04-30                                   1,550.00
+        Cancelled, for the whole period
+        Already invoiced 3,100.00 on INV-000001
+        Already credited 1,550.00 on CRN-000001
+
+    Total credited                                              EUR 1,550.00
+
+    """)
+}
+
+test "a period that no longer exists is explained" {
+  expect last_document([acme, acme.replace("2026-03-31", "2026-04-01")], "2026-04-02").contains("""
+    web, 2026-03-01 to 2026-03-31                                     100.00
+        No such period is due under the current agreements, so it costs 0.00
+        Already invoiced 100.00 on INV-000001
+    """)
+}
