@@ -1,8 +1,9 @@
 // Lays documents out as plain text.
+import time { Date }
 import unicode
 import ./agreements { Money, Party }
 import ./explain { days, money }
-import ./history { Document }
+import ./history { Document, Kind }
 
 const width = 72
 
@@ -22,6 +23,28 @@ pub fn document(document: Document) -> Text {
   }
 
   text + "\n" + columns(label, "{document.currency} {money(document.total())}")
+}
+
+pub fn preview(drafts: [Document], today: Date) -> Text {
+  if drafts.is_empty() { return "Nothing to issue through {today}.\n" }
+
+  var text = ""
+  for draft in drafts { text.add("{document(draft)}{"-".repeat(width)}\n") }
+  text + "Would issue {summary(drafts)}.\nThis is a preview, and nothing has been issued.\n"
+}
+
+// Returns words such as "2 invoices for EUR 60.00 and 1 credit note for EUR 5.00".
+fn summary(documents: [Document]) -> Text {
+  var parts = List<Text>()
+  for kind in Kind.all {
+    of_kind = documents.filter(each => each.kind == kind)
+    first = of_kind.first() else continue
+    noun = kind.title.lower_ascii()
+    total = money(of_kind.sum(each => each.total()))
+    parts.push("{of_kind.size.with_noun(noun, "{noun}s")} for {first.currency} {total}")
+  }
+
+  parts.join(" and ")
 }
 
 fn party(label: Str, party: Party) -> Text {
