@@ -12,7 +12,7 @@ pub table Frequency | months: Int {
 }
 
 // The days from `from` up to, but not including, `until`.
-pub data Period { from: Date, until: Date }
+pub data Period { from: Date, until: Date } where from < until
 
 // `anchor` is any one of the billing dates. The others lie whole periods before and after it.
 pub data Schedule { frequency: Frequency, anchor: InputDate }

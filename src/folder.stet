@@ -2,7 +2,10 @@
 import io
 import ./agreements { Book }
 import ./agreements_file
+import ./history { Document, History }
+import ./history_file
 import ./problem { Problem }
+import ./render
 
 pub fn load_agreements() -> Book {
   text = io.read_text("agreements.txt")
@@ -10,4 +13,46 @@ pub fn load_agreements() -> Book {
     place = if mistake.line is some(line) { "agreements.txt:{line}" } else { "agreements.txt" }
     fail Problem { message: "{place}: {mistake.message}" }
   }
+}
+
+// Waits until no other run is issuing.
+pub fn lock() -> io.Lock {
+  _ = io.open("agreements.txt")  // A run in the wrong folder should leave nothing there.
+  io.make_folders("issued")
+  io.lock("issued/")
+}
+
+pub fn load_history() -> History {
+  bytes = io.read("history.json") catch io.Error { reason: :missing, .. } { return History.new() }
+  history_file.decode(bytes)
+}
+
+// Documents are issued at the moment when this save takes effect, all together.
+pub fn save_history(history: History) { io.save("history.json", history_file.encode(history)) }
+
+pub fn file_name(document: Document) -> Text { "{document.label()}.txt" }
+
+fn names_in_issued() -> List<Text> {
+  io.list_names("issued") catch io.Error { reason: :missing, .. } { [] }
+}
+
+// Writes a file for each document that has none, and returns their positions in the history. That
+// also finishes the work of a run that was cut off. It never replaces a file.
+pub fn write_missing_documents(history: History) -> List<Int> {
+  claim never uses files except [files.read, io.sync_parent, io.save_new]
+
+  present = Set.of(names_in_issued())
+  var written = List<Int>()
+  for at, document in history.documents {
+    name = file_name(document)
+    if present.has(name) { continue }
+
+    // A run that was cut off may have saved the history without syncing it, and a document's file
+    // mustn't outlast its record in a power cut.
+    if written.is_empty() { io.sync_parent("history.json") }
+    io.save_new("issued/{name}", render.document(document))
+    written.push(at)
+  }
+
+  written
 }

@@ -7,7 +7,8 @@ import ./billing
 import ./calendar { InputDate }
 import ./explain
 import ./folder
-import ./history { History }
+import ./history { Document, History }
+import ./history_file
 import ./pricing
 import ./problem { Problem }
 import ./render
@@ -20,8 +21,25 @@ data Options {
 
 type Command =
   | preview  // show and explain what would be issued, and change nothing
+  | issue    // issue it, to history.json and to a file for each document in issued/
 
 Options is cli.Cli { today as "--today DATE", command as "COMMAND" }
+
+// A history is only saved if it has all that was issued before, and adds up to the charges.
+claim before folder.save_history(now) {
+  last folder.load_history returned was and was.documents.is_prefix_of(now.documents)
+}
+
+claim before folder.save_history(now) {
+  last pricing.charges_through returned charges and billing.is_settled(charges, now.documents)
+}
+
+claim never uses files except [
+  files.read,
+  folder.lock,
+  folder.save_history,
+  folder.write_missing_documents,
+]
 
 fn main() -> u8 {
   options = cli.read<Options>("invoices") catch e { return cli.report(e) }
@@ -32,8 +50,8 @@ fn main() -> u8 {
       zone.UnknownZone(_) => "this machine's time zone is unknown, so check TZ"
       billing.ImpossibleTotal(total) => {
         subject = total.subject
-        "the history is damaged: its total is impossible for {subject.customer} "
-          + "{subject.agreement}, {explain.days(subject.period)}"
+        period = "{subject.customer} {subject.agreement}, {explain.days(subject.period)}"
+        history_file.damaged("its total for {period} is impossible").message
       }
     }
 
@@ -47,6 +65,7 @@ fn run(options: Options) {
   today = options.today else local_date()
   match options.command {
     :preview => preview(today)
+    :issue => issue(today)
   }
 }
 
@@ -55,9 +74,43 @@ fn local_date() -> InputDate {
   InputDate.of(date) else fail Problem { message: "the clock says that it's {date}" }
 }
 
-fn preview(today: InputDate) {
+// The history as it would be after a run. Its first `issued_before` documents are the saved ones.
+data Outcome { history: History, issued_before: Size }
+
+fn Outcome.new_documents(self) -> [Document] { @history.documents[@issued_before..] }
+
+// A preview and a real run both decide here, so they can't differ.
+fn work_out(today: InputDate) -> Outcome {
   book = folder.load_agreements()
-  var history = History.new()
+  var history = folder.load_history()
+  issued_before = history.documents.size
   billing.settle(edit history, pricing.charges_through(book.agreements, today), book, today)
-  io.write_stdout(render.preview(history.documents, today))
+  Outcome { history, issued_before }
+}
+
+fn preview(today: InputDate) {
+  claim never uses files except [files.read]
+
+  io.write_stdout(render.preview(work_out(today).new_documents(), today))
+}
+
+fn issue(today: InputDate) {
+  _lock = folder.lock()
+  outcome = work_out(today)
+  if not outcome.new_documents().is_empty() { folder.save_history(outcome.history) }
+  written = folder.write_missing_documents(outcome.history) catch e {
+    fail Problem {
+      message: "{e.unquoted()}. What was due has been issued. Run this again to write its files.",
+    }
+  }
+
+  var report = ""
+  for at in written {
+    if at >= outcome.issued_before { break }
+    report.add(
+      "Wrote issued/{folder.file_name(outcome.history.documents[at])}, which was missing.\n"
+    )
+  }
+
+  io.write_stdout(report + render.issued(outcome.new_documents(), today))
 }

@@ -1,5 +1,8 @@
 // These tests run the real main on a simulated machine.
-import server/scenarios { CommandResult, remove_file, run_command, write_file }
+import server/scenarios {
+  CommandResult, check_all_or_nothing, check_concurrent, read_file, remove_file, run_command,
+  write_file,
+}
 
 const agreements = """
   firm Northwind
@@ -62,4 +65,84 @@ test "a wrong command line exits with 2" with scenarios {
       each("", "bill", "preview --today 2020-02-30", "preview --today 9999-01-01")
     ).exit_code == 2
   })
+}
+
+fn contents(path: Str) -> Text { read_file(path) else panic("{path} is missing") }
+
+test "a run issues what the preview showed, and a rerun issues nothing" with scenarios {
+  with_tool(() => {
+    preview = run_command("preview --today 2020-05-05").stdout
+    expect read_file("history.json") is none
+    expect run_command("issue --today 2020-05-05") == CommandResult {
+      stdout: """
+        INV-000001  Bo Bakery                                              12.00
+        INV-000002  Acme Ltd                                               60.00
+        Issued 2 invoices for EUR 72.00. The files are in issued/.
+
+        """,
+    }
+
+    expect preview.split_text("-".repeat(72) + "\n")[..2]
+      == [contents("issued/INV-000001.txt")[..], contents("issued/INV-000002.txt")[..]]
+
+    saved = contents("history.json")
+    expect run_command("{each("issue", "preview")} --today 2020-05-05")
+      == CommandResult { stdout: "Nothing to issue through 2020-05-05.\n" }
+    expect contents("history.json") == saved
+  })
+}
+
+test "a backdated cancellation gets a credit note, and leaves the invoice alone" with scenarios {
+  with_tool(() => {
+    _ = run_command("issue --today 2020-05-01")
+    invoice = contents("issued/INV-000001.txt")
+    write_file("agreements.txt", agreements + "2020-04-21 cancel\n")
+    expect run_command("issue --today 2020-05-05").stdout
+      .contains("Issued 1 invoice for EUR 12.00 and 1 credit note for EUR 40.00.")
+    expect contents("issued/CRN-000001.txt").contains("Already invoiced 30.00 on INV-000001")
+    expect contents("issued/INV-000001.txt") == invoice
+  })
+}
+
+test "a lost file is written again as it was, whatever the agreements now say" with scenarios {
+  with_tool(() => {
+    _ = run_command("issue --today 2020-04-01")
+    invoice = contents("issued/INV-000001.txt")
+    remove_file("issued/INV-000001.txt")
+    write_file("agreements.txt", agreements.replace("Acme Ltd", "Apex").replace("Basic", "Lite"))
+    expect run_command("issue --today 2020-04-02").stdout
+      == "Wrote issued/INV-000001.txt, which was missing.\nNothing to issue through 2020-04-02.\n"
+    expect contents("issued/INV-000001.txt") == invoice
+  })
+}
+
+test "a damaged history is refused, and left as it is" with scenarios {
+  with_tool(() => {
+    _ = run_command("issue --today 2020-04-01")
+    saved = contents("history.json")
+    damaged = each(
+      "",
+      saved.first_bytes(100),
+      saved.replace(`"number": 1`, `"number": 2`),
+      saved.replace(`"amount": 30.00`, `"amount": -30.00`),
+      saved.replace("2020-05-01", "0000-01-01"),
+    )
+    write_file("history.json", damaged)
+    result = run_command("issue --today 2020-05-01")
+    expect result.exit_code == 1 and result.stderr.starts_with("invoices: history.json is damaged")
+    expect contents("history.json") == damaged
+  })
+}
+
+test "whatever fails, a run issues everything once or nothing" with scenarios {
+  with_tool(() => {
+    _ = run_command("issue --today 2020-05-01")
+    write_file("agreements.txt", agreements + "2020-04-21 cancel\n")
+    check_all_or_nothing("issue --today 2020-05-05", reads: ["preview --today 2020-05-05"])
+  })
+}
+
+test "two commands at once act as if one ran after the other" with scenarios {
+  (first, second) = (each("issue", "preview"), each("issue", "preview"))
+  with_tool(() => check_concurrent("{first} --today 2020-05-05", "{second} --today 2020-05-05"))
 }

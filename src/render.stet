@@ -26,12 +26,25 @@ pub fn document(document: Document) -> Text {
 }
 
 pub fn preview(drafts: [Document], today: Date) -> Text {
-  if drafts.is_empty() { return "Nothing to issue through {today}.\n" }
+  if drafts.is_empty() { return nothing_to_issue(today) }
 
   var text = ""
   for draft in drafts { text.add("{document(draft)}{"-".repeat(width)}\n") }
   text + "Would issue {summary(drafts)}.\nThis is a preview, and nothing has been issued.\n"
 }
+
+pub fn issued(documents: [Document], today: Date) -> Text {
+  if documents.is_empty() { return nothing_to_issue(today) }
+
+  var text = ""
+  for each in documents {
+    text.add(columns("{each.label()}  {each.recipient.name}", money(each.total())))
+  }
+
+  text + "Issued {summary(documents)}. The files are in issued/.\n"
+}
+
+fn nothing_to_issue(today: Date) -> Text { "Nothing to issue through {today}.\n" }
 
 // Returns words such as "2 invoices for EUR 60.00 and 1 credit note for EUR 5.00".
 fn summary(documents: [Document]) -> Text {
