@@ -2,7 +2,7 @@
 import io
 import ./agreements { Book }
 import ./agreements_file
-import ./history { Document, History }
+import ./history { Document, History, Kind }
 import ./history_file
 import ./problem { Problem }
 import ./render
@@ -22,9 +22,32 @@ pub fn lock() -> io.Lock {
   io.lock("issued/")
 }
 
+// Fails if a document has a file but no record, since its number would be used again.
 pub fn load_history() -> History {
+  // A run saves the history before it writes files, so in this order a preview needs no lock.
+  names = names_in_issued()
+  history = read_history()
+  for name in names {
+    if is_unrecorded(name, history) {
+      fail Problem {
+        message: "issued/{name} isn't in history.json, so restore the latest copy of that file",
+      }
+    }
+  }
+
+  history
+}
+
+fn read_history() -> History {
   bytes = io.read("history.json") catch io.Error { reason: :missing, .. } { return History.new() }
   history_file.decode(bytes)
+}
+
+fn is_unrecorded(name: Str, history: History) -> Bool {
+  (prefix, some(rest)) = name.cut('-') else return false
+  kind = Kind.all.first_where(each => each.prefix == prefix) else return false
+  digits = rest.strip_suffix(".txt") else return false
+  digits.to_int() is some(number) and number >= history.next_number(kind)
 }
 
 // Documents are issued at the moment when this save takes effect, all together.

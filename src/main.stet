@@ -12,6 +12,7 @@ import ./history_file
 import ./pricing
 import ./problem { Problem }
 import ./render
+import ./safeguards
 
 // Issues the invoices and credit notes that are due under agreements.txt, in the current folder.
 data Options {
@@ -20,8 +21,12 @@ data Options {
 }
 
 type Command =
-  | preview  // show and explain what would be issued, and change nothing
-  | issue    // issue it, to history.json and to a file for each document in issued/
+  | preview              // show and explain what would be issued, and change nothing
+  | issue(IssueOptions)  // issue it, to history.json and to a file for each document in issued/
+
+data IssueOptions {
+  credit_removed: Bool,  // credit in full any agreement that's no longer in agreements.txt
+}
 
 Options is cli.Cli { today as "--today DATE", command as "COMMAND" }
 
@@ -65,7 +70,7 @@ fn run(options: Options) {
   today = options.today else local_date()
   match options.command {
     :preview => preview(today)
-    :issue => issue(today)
+    :issue(issue_options) => issue(today, issue_options)
   }
 }
 
@@ -75,7 +80,7 @@ fn local_date() -> InputDate {
 }
 
 // The history as it would be after a run. Its first `issued_before` documents are the saved ones.
-data Outcome { history: History, issued_before: Size }
+data Outcome { history: History, issued_before: Size, removed_agreements: List<Text> }
 
 fn Outcome.new_documents(self) -> [Document] { @history.documents[@issued_before..] }
 
@@ -83,20 +88,31 @@ fn Outcome.new_documents(self) -> [Document] { @history.documents[@issued_before
 fn work_out(today: InputDate) -> Outcome {
   book = folder.load_agreements()
   var history = folder.load_history()
+  safeguards.check_follows(history, book, today)
   issued_before = history.documents.size
   billing.settle(edit history, pricing.charges_through(book.agreements, today), book, today)
-  Outcome { history, issued_before }
+  removed_agreements = safeguards.removed_agreements(history.documents[issued_before..], book)
+  Outcome { history, issued_before, removed_agreements }
 }
 
 fn preview(today: InputDate) {
   claim never uses files except [files.read]
 
-  io.write_stdout(render.preview(work_out(today).new_documents(), today))
+  outcome = work_out(today)
+  io.write_stdout(render.preview(outcome.new_documents(), today))
+  if not outcome.removed_agreements.is_empty() {
+    io.print_error("invoices: {safeguards.removal_warning(outcome.removed_agreements)}")
+  }
 }
 
-fn issue(today: InputDate) {
+fn issue(today: InputDate, options: IssueOptions) {
+  safeguards.check_not_future(today, local_date())
   _lock = folder.lock()
   outcome = work_out(today)
+  if not outcome.removed_agreements.is_empty() and not options.credit_removed {
+    fail Problem { message: safeguards.removal_warning(outcome.removed_agreements) }
+  }
+
   if not outcome.new_documents().is_empty() { folder.save_history(outcome.history) }
   written = folder.write_missing_documents(outcome.history) catch e {
     fail Problem {

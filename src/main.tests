@@ -146,3 +146,54 @@ test "two commands at once act as if one ran after the other" with scenarios {
   (first, second) = (each("issue", "preview"), each("issue", "preview"))
   with_tool(() => check_concurrent("{first} --today 2020-05-05", "{second} --today 2020-05-05"))
 }
+
+test "a date in the future can be previewed, but not issued" with scenarios {
+  with_tool(() => {
+    expect run_command("preview --today 2120-01-01").stdout.contains("web, 2120-01-01 to")
+    expect run_command("issue --today 2120-01-01")
+      == refused("2120-01-01 hasn't come yet, so it can only be previewed")
+    expect read_file("history.json") is none
+  })
+}
+
+test "a run can't go back in time, or change the currency" with scenarios {
+  with_tool(() => {
+    _ = run_command("issue --today 2020-05-01")
+    command = each("issue", "preview")
+    expect run_command("{command} --today 2020-04-30")
+      == refused("INV-000001 is dated 2020-05-01, so a run can't be dated 2020-04-30")
+    write_file("agreements.txt", agreements.replace("EUR", "USD"))
+    expect run_command(command) == refused("INV-000001 is in EUR, so the currency can't be USD")
+  })
+}
+
+test "a removed agreement is only credited on request" with scenarios {
+  with_tool(() => {
+    _ = run_command("issue --today 2020-05-01")
+    write_file("agreements.txt", "firm Northwind\ncurrency EUR\n")
+    refusal = run_command("issue")
+    expect refusal.exit_code == 1 and refusal.stderr.contains("no longer has acme/web.")
+
+    preview = run_command("preview")
+    expect preview.exit_code == 0 and preview.stderr == refusal.stderr
+    expect preview.stdout.contains("Would issue 1 credit note for EUR 60.00.")
+
+    expect run_command("issue --credit-removed").stdout.contains("1 credit note for EUR 60.00.")
+    expect run_command("issue").stdout.starts_with("Nothing to issue")
+  })
+}
+
+test "a history that's lost or out of date doesn't lead to a number being used twice"
+    with scenarios {
+  with_tool(() => {
+    _ = run_command("issue --today 2020-04-01")
+    backup = contents("history.json")
+    _ = run_command("issue --today 2020-05-01")
+
+    advice = "isn't in history.json, so restore the latest copy of that file"
+    write_file("history.json", backup)
+    expect run_command("issue") == refused("issued/INV-000002.txt {advice}")
+    remove_file("history.json")
+    expect run_command("preview") == refused("issued/INV-000001.txt {advice}")
+  })
+}

@@ -1,0 +1,51 @@
+// Reasons to stop a run that would add up, but is probably a slip. What's issued can't be undone.
+import time { Date }
+import ./agreements { Book }
+import ./history { Document, History }
+import ./problem { Problem }
+
+// A mistyped year would otherwise invoice years in advance.
+pub fn check_not_future(today: Date, real_date: Date) {
+  claim fails == (today > real_date)
+
+  if today > real_date {
+    fail Problem { message: "{today} hasn't come yet, so it can only be previewed" }
+  }
+}
+
+pub fn check_follows(history: History, book: Book, today: Date) {
+  latest = history.documents.last() else return
+
+  // Going back in time would credit the periods that have come due since.
+  if today < latest.date {
+    fail Problem {
+      message: "{latest.label()} is dated {latest.date}, so a run can't be dated {today}",
+    }
+  }
+
+  if book.currency != latest.currency {
+    fail Problem {
+      message: "{latest.label()} is in {latest.currency}, so the currency can't be {book.currency}",
+    }
+  }
+}
+
+// Returns "CUSTOMER/AGREEMENT" for each agreement that's on a draft but no longer in the file.
+pub fn removed_agreements(drafts: [Document], book: Book) -> List<Text> {
+  current = Set.of(book.agreements.map(each => (copy each.customer, copy each.id)))
+  var removed = Set<Text>()
+  for draft in drafts {
+    for line in draft.lines {
+      if not current.has((draft.customer, line.agreement)) {
+        removed.add("{draft.customer}/{line.agreement}")
+      }
+    }
+  }
+
+  removed.keys()
+}
+
+pub fn removal_warning(removed: [Text]) -> Text {
+  "agreements.txt no longer has {removed.join(", ")}. To end an agreement, put it back with a "
+    + "`cancel` line. To credit all that it was ever billed, use `issue --credit-removed`."
+}
