@@ -1,0 +1,37 @@
+#!/usr/bin/env python3
+"""Bills far more than a small firm would have: 2,000 customers with ten years to catch up on."""
+import json
+import os
+import subprocess
+from decimal import Decimal
+
+CUSTOMERS = 2000
+
+
+def write_agreements(last_line):
+    with open("agreements.txt", "w") as file:
+        file.write("firm Northwind\ncurrency EUR\n")
+        for number in range(CUSTOMERS):
+            file.write(f"customer c{number} Customer {number}\nagreement web monthly\n")
+            file.write(f"2010-01-31 start Basic at 999999999.99\n{last_line}\n")
+
+
+def run(*arguments):
+    command = [os.environ["PROGRAM"], *arguments, "--today", "2020-01-30"]
+    return subprocess.run(command, check=True, capture_output=True, text=True).stdout
+
+
+def total(periods):
+    return f"{Decimal('999999999.99') * periods * CUSTOMERS:,}"
+
+
+write_agreements("")
+assert f"Would issue 2,000 invoices for EUR {total(120)}." in run("preview")
+assert f"Issued 2,000 invoices for EUR {total(120)}." in run("issue")
+
+write_agreements("2019-01-31 cancel")
+assert f"Issued 2,000 credit notes for EUR {total(12)}." in run("issue")
+assert run("issue") == "Nothing to issue through 2020-01-30.\n"
+
+with open("history.json") as file:
+    assert len(json.load(file)["documents"]) == len(os.listdir("issued")) == 2 * CUSTOMERS
