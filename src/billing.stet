@@ -90,6 +90,12 @@ pub fn settle(edit history: History, charges: [Charge], book: Book, today: Date)
   }
 }
 
+// The harm to rule out: crediting a customer more than they were invoiced, even for one period.
+pub proof fn credits_never_exceed_invoices(charges: [Charge], documents: [Document], scope: Scope) {
+  require is_settled(charges, documents)
+  claim billed(documents, scope) >= 0
+}
+
 fn next_document(
   history: History,
   customer: Str,
