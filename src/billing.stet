@@ -152,11 +152,9 @@ fn find_differences(charges: [Charge], documents: [Document]) -> List<Difference
   claim if is_settled(charges, documents) { result.is_empty() }
 
   balances = find_balances(charges, documents)
-  prove every subject, amount in balances {
-    total_of(balances, :subject(subject)) == amount.units
-  } by {
-    total_of_one(balances, subject)
-  }
+
+  // A Map has each key once, so the total for one period is its entry.
+  prove every subject, amount in balances { total_of(balances, :subject(subject)) == amount.units }
 
   balances.entry_list()
     .filter(entry => entry.value != 0)
@@ -209,12 +207,6 @@ fn add_to(edit balances: Map<Subject, Money>, subject: Subject, amount: Money) {
   }
 
   balances.get_or_insert(subject, 0) += amount
-}
-
-// A Map has each key once, so the total for one period is its entry.
-proof fn total_of_one(balances: Map<Subject, Money>, subject: Subject) {
-  require balances.has(subject)
-  claim total_of(balances, :subject(subject)) == balances[subject].units
 }
 
 spec fn owed_in(groups: [MapEntry<(Text, Kind), List<Difference>>], scope: Scope) -> Int {

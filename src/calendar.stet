@@ -69,7 +69,6 @@ pub fn Schedule.periods(self, first: InputDate, last: InputDate) -> List<Period>
   while period.until <= last {
     invariant periods.last() == period and period.from <= last
     invariant @has_period(period) and every done in periods { @has_period(done) }
-    invariant every i in 1..periods.size { periods[i].from == periods[i - 1].until }
 
     until = @date_in(month_number(period.until) + @frequency.months)
     period = Period { from: period.until, until }

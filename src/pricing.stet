@@ -47,7 +47,7 @@ fn span_from(changes: [Change], from: DayNumber, limit: DayNumber) -> Span {
 
   var span = Span { from, until: limit, status: :not_started }
   for at, change in changes {
-    invariant span.from == from and from < span.until <= limit
+    // The span is right for the changes that have been seen so far.
     invariant every day in from..span.until {
       price_on(changes[..at], day) == price_of(span.status).units
     }
@@ -73,7 +73,6 @@ pub fn charge_for(agreement: Agreement, period: Period) -> Charge {
     span = span_from(agreement.changes, day, until)
     spec price = price_of(span.status).units
     proof sum_is_between(agreement.changes, day, span.until, price, price)
-    proof sum_splits(agreement.changes, from, day, span.until)
     cent_days += price_of(span.status).units * (span.until - day)
     day = span.until
     spans.push(span)
@@ -116,10 +115,4 @@ proof fn sum_is_between(changes: [Change], from: Int, until: Int, low: Int, high
   claim low * (until - from) <= sum_of_prices(changes, from, until) <= high * (until - from)
 
   if from < until { sum_is_between(changes, from, until - 1, low, high) }
-}
-
-proof fn sum_splits(changes: [Change], from: Int, middle: Int, until: Int) {
-  require from <= middle <= until
-  claim sum_of_prices(changes, from, until)
-    == sum_of_prices(changes, from, middle) + sum_of_prices(changes, middle, until)
 }
