@@ -110,6 +110,10 @@ fn next_document(
   }
 
   claim if succeeds {
+    result.kind == kind and result.number == history.next_number(kind)
+  }
+
+  claim if succeeds {
     every scope: Scope {
       billed_by(result, result.lines, scope) == owed(differences, scope)
     }

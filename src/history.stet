@@ -67,7 +67,7 @@ pub fn History.next_number(self, kind: Kind) -> Int {
 }
 
 pub fn History.add(edit self, take document: Document) {
-  require document.number == @next_number(document.kind)
+  proved require document.number == @next_number(document.kind)
   claim @documents == old @documents + [old document]
 
   match document.kind {
