@@ -23,3 +23,24 @@ SPEC.md leaves these open. Each has the answer that the program uses today.
    cancelled. A whole period at one price costs exactly that price.
 6. No number is used twice or skipped.
 7. A preview changes nothing, and shows just what a run would issue.
+
+## Other rules
+- A run gives each customer at most one invoice and one credit note, with a line for each period.
+  The two are never netted against each other.
+- A period that costs nothing, or whose cost hasn't changed, gets no line. So a new name, address or
+  plan name alone issues nothing.
+- An agreement's first period comes due on the day that it starts. A later one comes due on its
+  first day, even if it begins with a pause.
+- Half a cent rounds up, once for each period.
+- Of two lines with the same date, the lower one comes second. A `start` and a `cancel` on one day
+  cost nothing.
+- Editing an agreement's frequency or billing day credits the old periods in full, and invoices the
+  new ones. Without `renewing`, the start date is the billing day.
+- Any mistake in the agreements stops the whole run, and the first one found is reported.
+- Years run from 0001 to 9998. A price has only digits and at most two decimal places.
+- `issue` refuses a date after the machine's own. Both commands refuse a date before the latest
+  document's, and a currency other than that document's.
+- Both commands refuse a damaged history, or one that lacks a document whose file is in `issued/`.
+- `issue` writes again any document whose file is missing from `issued/`, and says so. So copy the
+  files out to send them, and don't move them.
+- A second `issue` waits for the first to finish.
