@@ -22,7 +22,8 @@ pub fn lock() -> io.Lock {
   io.lock("issued/")
 }
 
-// Fails if a document has a file but no record, since its number would be used again.
+// Fails unless the history agrees with the files in issued/. If a file had no record, its number
+// would be used again, and if its record had another amount, the difference would be billed.
 pub fn load_history() -> History {
   // A run saves the history before it writes files, so in this order a preview needs no lock.
   names = names_in_issued()
@@ -35,7 +36,19 @@ pub fn load_history() -> History {
     }
   }
 
+  for document in history.documents { check_matches_file(document) }
   history
+}
+
+// A document may have no file, since a run can be cut off before it has written them all.
+fn check_matches_file(document: Document) {
+  name = file_name(document)
+  contents = io.read("issued/{name}") catch io.Error { reason: :missing, .. } { return }
+  if contents != render.document(document).bytes {
+    fail Problem {
+      message: "issued/{name} doesn't match history.json, so restore whichever has been changed",
+    }
+  }
 }
 
 fn read_history() -> History {

@@ -134,6 +134,46 @@ test "a damaged history is refused, and left as it is" with scenarios {
   })
 }
 
+test "an amount that's been changed in the history isn't billed again" with scenarios {
+  with_tool(() => {
+    _ = run_command("issue --today 2020-06-01")
+    damaged = contents("history.json").replace(`"amount": 30.00`, `"amount": 3.00`)
+    write_file("history.json", damaged)
+    expect run_command("{each("issue", "preview")} --today 2020-06-01") == refused(
+      "issued/INV-000002.txt doesn't match history.json, so restore whichever has been changed"
+    )
+    expect contents("history.json") == damaged
+    expect read_file("issued/INV-000003.txt") is none
+  })
+}
+
+test "a document's file that's been changed is reported, and never replaced" with scenarios {
+  with_tool(() => {
+    _ = run_command("issue --today 2020-04-01")
+    invoice = contents("issued/INV-000001.txt")
+    changed = each("", invoice.replace("30.00", "20.00"), invoice + "Paid\n")
+    write_file("issued/INV-000001.txt", changed)
+    expect run_command("{each("issue", "preview")} --today 2020-05-01") == refused(
+      "issued/INV-000001.txt doesn't match history.json, so restore whichever has been changed"
+    )
+    expect contents("issued/INV-000001.txt") == changed
+
+    remove_file("issued/INV-000001.txt")
+    expect run_command("issue --today 2020-05-01").exit_code == 0
+    expect contents("issued/INV-000001.txt") == invoice
+  })
+}
+
+test "other files in issued/ are left alone" with scenarios {
+  with_tool(() => {
+    _ = run_command("issue --today 2020-04-01")
+    name = each("notes.txt", "INV-000009.pdf", "INV-draft.txt", "PO-000009.txt")
+    write_file("issued/{name}", "mine")
+    expect run_command("issue --today 2020-05-01").exit_code == 0
+    expect contents("issued/{name}") == "mine"
+  })
+}
+
 test "whatever fails, a run issues everything once or nothing" with scenarios {
   with_tool(() => {
     _ = run_command("issue --today 2020-05-01")

@@ -7,7 +7,8 @@ import ./history { Document, Kind }
 
 const width = 72
 
-// This is both what a preview shows and what the document's file holds.
+// This is both what a preview shows and what the document's file holds. Each run compares the old
+// files with this, so a new layout may only apply to new documents.
 pub fn document(document: Document) -> Text {
   var text = columns("{document.kind.title} {document.label()}", "{document.date}")
   text.add("\n{party("From:", document.firm)}{party("To:", document.recipient)}")
