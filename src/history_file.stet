@@ -1,17 +1,25 @@
 // The history as it's saved: JSON, so that an accountant's tools can read it too.
+import crc
 import json { Json }
 import ./history { Document, History }
 import ./problem { Problem }
 
-data Saved { documents: List<Document> }
+// A history that an earlier version saved has no checksum, until a run adds a document to it.
+data Saved { checksum: u32? = none, documents: List<Document> }
 Saved is Json { is_saved = true }
 
 pub fn encode(history: History) -> Text {
-  json.pretty(json.encode(Saved { documents: history.documents })) + "\n"
+  var saved = Saved { documents: history.documents }
+  saved.checksum = checksum_of(saved)
+  json.pretty(json.encode(saved)) + "\n"
 }
 
 pub fn decode(bytes: [u8]) -> History {
-  saved = json.decode_saved<Saved>(bytes) catch e { fail damaged("{e}") }
+  var saved = json.decode_saved<Saved>(bytes) catch e { fail damaged("{e}") }
+  if saved.checksum.take() is some(checksum) and checksum != checksum_of(saved) {
+    fail damaged("its checksum is wrong")
+  }
+
   var history = History.new()
   for document in take saved.documents {
     if document.number != history.next_number(document.kind) {
@@ -22,6 +30,14 @@ pub fn decode(bytes: [u8]) -> History {
   }
 
   history
+}
+
+// This shows damage to a document whose file is missing too. It covers the values and not the
+// file's bytes, so a tool may change the spacing or the line endings.
+fn checksum_of(saved: Saved) -> u32 {
+  proved require saved.checksum is none
+
+  crc.crc32(0, json.encode(saved))
 }
 
 pub fn damaged(reason: Str) -> Problem {

@@ -116,10 +116,16 @@ test "a lost file is written again as it was, whatever the agreements now say" w
   })
 }
 
+// Returns the history as the program saved it before it had checksums.
+fn without_checksum(history: Str) -> Text {
+  history.lines().filter(line => not line.contains(`"checksum"`)).join("\n")
+}
+
 test "a damaged history is refused, and left as it is" with scenarios {
   with_tool(() => {
     _ = run_command("issue --today 2020-04-01")
-    saved = contents("history.json")
+    saved = each(contents("history.json"), without_checksum(contents("history.json")))
+    remove_file("issued/INV-000001.txt")  // The damage has to show without this to compare with.
     damaged = each(
       "",
       saved.first_bytes(100),
@@ -138,12 +144,28 @@ test "an amount that's been changed in the history isn't billed again" with scen
   with_tool(() => {
     _ = run_command("issue --today 2020-06-01")
     damaged = contents("history.json").replace(`"amount": 30.00`, `"amount": 3.00`)
-    write_file("history.json", damaged)
-    expect run_command("{each("issue", "preview")} --today 2020-06-01") == refused(
+    command = "{each("issue", "preview")} --today 2020-06-01"
+    write_file("history.json", without_checksum(damaged))
+    expect run_command(command) == refused(
       "issued/INV-000002.txt doesn't match history.json, so restore whichever has been changed"
     )
+
+    // Nor is a lost file written again with that amount.
+    write_file("history.json", damaged)
+    remove_file("issued/INV-000002.txt")
+    expect run_command(command)
+      == refused("history.json is damaged, so restore it from a backup: its checksum is wrong")
     expect contents("history.json") == damaged
-    expect read_file("issued/INV-000003.txt") is none
+    expect read_file("issued/INV-000002.txt") is none and read_file("issued/INV-000003.txt") is none
+  })
+}
+
+test "a history without a checksum is given one with its next document" with scenarios {
+  with_tool(() => {
+    _ = run_command("issue --today 2020-04-01")
+    write_file("history.json", without_checksum(contents("history.json")))
+    expect run_command("issue --today 2020-05-01").stdout.contains("1 invoice for EUR 30.00.")
+    expect contents("history.json").contains(`"checksum"`)
   })
 }
 
