@@ -3,6 +3,7 @@
 import time { Date }
 import server/scenarios { read_file, run_command, write_file }
 import ./main
+import ./printed { Printed, read_document }
 
 // Days since 2019-12-01, which cover a leap day and two other Februaries.
 type Day = Int where 0 <= it <= 900
@@ -29,13 +30,20 @@ table Renewal | month: Int | day: Int {
 
 type Event = change(Cents) | pause_or_resume | cancel
 
+type MonthIndex = Int where 0 <= it <= 27
+type DaysEarly = Int where 0 <= it <= 3
+
+// A start near the end of a month has its own case, since those are the awkward billing days.
+type Start = month_end(MonthIndex, DaysEarly) | on(Day)
+
 data Deal {
   customer: Customer,
   cycle: Cycle,
-  renewal: Renewal,
-  start: Day,
+  renewal: Renewal?,  // If there's none, the start is the billing day.
+  start: Start,
   price: Cents,
-  events: List<(u8, Event)> = [],  // Each is some days after the start.
+  events: List<(u8, Event)> = [],  // Each is some days after the start. They're in no order.
+  is_start_at_bottom: Bool,
 }
 
 type Slot = Int where 0 <= it <= 2
@@ -52,75 +60,121 @@ const first_day = 18_231
 
 fn date_of(day: Int) -> Date { Date.from_day_number(first_day + day) }
 
+fn Start.day(self) -> Int {
+  match self {
+    :on(day) => day
+    :month_end(month, days_early) => {
+      next_month = Date { year: 2020 + month / 12, month: month % 12 + 1, day: 1 }
+      next_month.day_number() - first_day - 1 - days_early
+    }
+  }
+}
+
+// `position` is where the event is in its deal's list, and so in the file.
+data Entry { day: Int, position: Int, event: Event }
+
 // Returns the events in order, up to the first cancellation.
-fn Deal.timeline(self) -> List<(Int, Event)> {
-  var timeline = List<(Int, Event)>()
-  for (after, event) in @events.sorted_by(pair => pair.0) {
-    timeline.push((@start + after, event))
-    if event is :cancel { break }
+fn Deal.timeline(self) -> List<Entry> {
+  var entries = List<Entry>()
+  for position, (after, event) in @events {
+    entries.push(Entry { day: @start.day() + after, position, event })
   }
 
-  timeline
+  entries.sort_by(entry => (entry.day, entry.position))
+  if entries.find_where(entry => entry.event is :cancel) is some(at) { entries.truncate(at + 1) }
+  entries
 }
 
 fn amount_text(cents: Int) -> Text { "{cents / 100}.{(cents % 100).zero_pad(2)}" }
 
+// The lines are written in the order in which they were entered, so a late one is at the bottom.
 fn Deal.written(self, slot: Int) -> Text {
-  renewal = "2020-{@renewal.month.zero_pad(2)}-{@renewal.day.zero_pad(2)}"
-  var text = "agreement deal{slot} {@cycle.word} renewing {renewal}\n", is_paused = false
-  text.add("{date_of(@start)} start Plan at {amount_text(@price)}\n")
-  for (day, event) in @timeline() {
-    if event is :pause_or_resume { is_paused = not is_paused }
-    text.add(match event {
-      :change(price) => "{date_of(day)} change Plan at {amount_text(price)}\n"
-      :pause_or_resume => "{date_of(day)} {if is_paused { "pause" } else { "resume" }}\n"
-      :cancel => "{date_of(day)} cancel\n"
-    })
+  var heading = "agreement deal{slot} {@cycle.word}"
+  if @renewal is some(renewal) {
+    heading.add(" renewing 2020-{renewal.month.zero_pad(2)}-{renewal.day.zero_pad(2)}")
   }
 
-  text
+  var lines: List<Text> = List.filled(@events.size, ""), is_paused = false
+  for entry in @timeline() {
+    if entry.event is :pause_or_resume { is_paused = not is_paused }
+    lines[entry.position] = "{date_of(entry.day)} " + match entry.event {
+      :change(price) => "change Plan{entry.position} at {amount_text(price)}"
+      :pause_or_resume => if is_paused { "pause" } else { "resume" }
+      :cancel => "cancel"
+    }
+  }
+
+  // The start has to be above any other line with its date.
+  start = "{date_of(@start.day())} start First at {amount_text(@price)}"
+  lowest = @events.find_where(pair => pair.0 == 0) else lines.size
+  lines.insert(if @is_start_at_bottom { lowest } else { 0 }, start)
+  "{heading}\n{lines.join("\n")}\n"
 }
 
 fn Deal.renews_on(self, day: Int) -> Bool {
-  date = date_of(day)
+  (date, start) = (date_of(day), date_of(@start.day()))
+  month: Int = @renewal?.month else start.month
+  billing_day: Int = @renewal?.day else start.day
   is_end_of_month = date_of(day + 1).day == 1
-  (date.month - @renewal.month) % @cycle.months == 0
-    and (date.day == @renewal.day or (is_end_of_month and date.day < @renewal.day))
+  (date.month - month) % @cycle.months == 0
+    and (date.day == billing_day or (is_end_of_month and date.day < billing_day))
 }
 
-fn Deal.price_on(self, day: Int) -> Int {
-  var price: Int = @price, is_paused = false
-  for (since, event) in @timeline() {
-    if since > day { break }
-    match event {
-      :change(new_price) => price = new_price
-      :pause_or_resume => is_paused = not is_paused
-      :cancel => return 0
+// What a day is called in an explanation, and the price that applies on it.
+data Rate { name: Text, price: Int = 0 }
+
+// Returns a rate for each of the days from `from` up to, but not including, `until`.
+fn Deal.rates(self, from: Int, until: Int) -> List<Rate> {
+  timeline = @timeline()
+  List.filled_by(until - from, offset => {
+    day = from + offset
+    if day < @start.day() { return Rate { name: "Not started" } }
+    var plan = Rate { name: "First", price: @price }, is_paused = false
+    for entry in timeline {
+      if entry.day > day { break }
+      match entry.event {
+        :change(price) => plan = Rate { name: "Plan{entry.position}", price }
+        :pause_or_resume => is_paused = not is_paused
+        :cancel => return Rate { name: "Cancelled" }
+      }
+    }
+
+    if is_paused { Rate { name: "Paused" } } else { plan }
+  })
+}
+
+fn cost_of(rates: [Rate]) -> Int {
+  (2 * rates.sum(rate => rate.price) + rates.size) / (2 * rates.size)
+}
+
+// One period of one agreement. Both `first` and `last` are included.
+data Term { customer: Text, agreement: Text, first: Date, last: Date }
+
+// Returns the rates of each period that has come due.
+fn due_terms(deals: Map<Int, Deal>, today: Int) -> Map<Term, List<Rate>> {
+  var terms = Map<Term, List<Rate>>()
+  for slot, deal in deals {
+    var from = deal.start.day()
+    if today < from { continue }
+    while not deal.renews_on(from) { from -= 1 }
+    while from <= today {
+      var until = from + 1
+      while not deal.renews_on(until) { until += 1 }
+      (first, last) = (date_of(from), date_of(until - 1))
+      term = Term { customer: deal.customer.id, agreement: "deal{slot}", first, last }
+      terms[term] = deal.rates(from, until)
+      from = until
     }
   }
 
-  if day < @start or is_paused { 0 } else { price }
-}
-
-fn Deal.charges_through(self, today: Int) -> Int {
-  if today < @start { return 0 }
-  var day: Int = @start, total = 0
-  while not @renews_on(day) { day -= 1 }
-  while day <= today {
-    var sum = 0, length = 0
-    while length == 0 or not @renews_on(day) {
-      (sum, length, day) = (sum + @price_on(day), length + 1, day + 1)
-    }
-
-    total += (2 * sum + length) / (2 * length)
-  }
-
-  total
+  terms
 }
 
 fn agreements_text(deals: Map<Int, Deal>) -> Text {
   var text = "firm Northwind\ncurrency EUR\n"
   for customer in Customer.all {
+    // Once they have no agreements, Ann stays in the file and Bob is deleted from it.
+    if customer is :bob and not deals.any((_, deal) => deal.customer is :bob) { continue }
     text.add("customer {customer.id} Someone\n")
     for slot, deal in deals {
       if deal.customer == customer { text.add(deal.written(slot)) }
@@ -140,12 +194,34 @@ fn documents(prefix: Str) -> List<Text> {
   texts
 }
 
-// Adds up the totals that are printed at the foot of a customer's documents.
-fn printed_total(texts: [Text], customer: Customer) -> Int {
-  texts.filter(text => text.contains("Ref:  {customer.id}\n")).sum(text => {
-    total = text.words().last() else panic("the document is empty")
-    total.replace(",", "").replace(".", "").to_int() else panic("{total} isn't an amount")
-  })
+fn term_of(document: Printed, item: printed.Item) -> Term {
+  Term {
+    customer: document.customer,
+    agreement: item.agreement,
+    first: item.first,
+    last: item.last,
+  }
+}
+
+// Each period that was billed wrongly gets one line, for the difference, and no other gets any.
+fn check_lines(issued: [Printed], earlier: [Printed], due: Map<Term, List<Rate>>) {
+  var expected = Map<Term, Int>(), lines = Map<Term, Int>()
+  for term, rates in due { expected[term] = cost_of(rates) }
+  for document in earlier {
+    for item in document.items {
+      expected.get_or_insert(term_of(document, item), 0) -= item.amount
+    }
+  }
+
+  expected.retain((_, amount) => amount != 0)
+  for document in issued {
+    for item in document.items {
+      expect not lines.has(term_of(document, item))
+      lines[term_of(document, item)] = item.amount
+    }
+  }
+
+  expect lines == expected
 }
 
 fn run_and_compare(deals: Map<Int, Deal>, today: Int) {
@@ -157,21 +233,38 @@ fn run_and_compare(deals: Map<Int, Deal>, today: Int) {
   (invoices, credit_notes) = (documents("INV"), documents("CRN"))
   expect invoices[..old_invoices.size] == old_invoices
   expect credit_notes[..old_credit_notes.size] == old_credit_notes
+
+  new_texts = invoices[old_invoices.size..] + credit_notes[old_credit_notes.size..]
+  issued = new_texts.map(text => read_document(text))
+  earlier = (old_invoices + old_credit_notes).map(text => read_document(text))
+  due = due_terms(deals, today)
+  check_lines(issued, earlier, due)
+  for document in issued {
+    expect document.date == date_of(today)
+    expect document.total == document.items.sum(item => item.amount)
+    expect issued.count(other => {
+      other.customer == document.customer and other.total.sign() == document.total.sign()
+    }) == 1
+  }
+
   for customer in Customer.all {
-    theirs = deals.values().filter(deal => deal.customer == customer)
-    expect printed_total(invoices, customer) - printed_total(credit_notes, customer)
-      == theirs.sum(deal => deal.charges_through(today))
+    theirs = (earlier + issued).filter(document => document.customer == customer.id)
+    charges = due.filter_map((term, rates) => {
+      if term.customer == customer.id { cost_of(rates) } else { none }
+    })
+
+    expect theirs.sum(document => document.total) == charges.sum()
   }
 }
 
 // The bound keeps the last run before the simulated machine's own date.
 type Steps = List<Step> where it.size <= 12
 
-test "invoices minus credit notes match a day-by-day model" (first: Deal, steps: Steps)
+test "each line of each document matches a day-by-day model" (first: Deal, steps: Steps)
     with scenarios {
   set_time_limit(120s)
   scenarios.run(main.main, autostart: false, () => {
-    var deals = Map<Int, Deal>(), today: Int = first.start
+    var deals = Map<Int, Deal>(), today = first.start.day()
     deals[0] = first
     run_and_compare(deals, today)
     for step in steps {
