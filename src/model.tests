@@ -3,7 +3,7 @@
 import time { Date }
 import server/scenarios { read_file, run_command, write_file }
 import ./main
-import ./printed { Printed, read_document }
+import ./printed { Item, Printed, Rate, read_document }
 
 // Days since 2019-12-01, which cover a leap day and two other Februaries.
 type Day = Int where 0 <= it <= 900
@@ -120,9 +120,6 @@ fn Deal.renews_on(self, day: Int) -> Bool {
     and (date.day == billing_day or (is_end_of_month and date.day < billing_day))
 }
 
-// What a day is called in an explanation, and the price that applies on it.
-data Rate { name: Text, price: Int = 0 }
-
 // Returns a rate for each of the days from `from` up to, but not including, `until`.
 fn Deal.rates(self, from: Int, until: Int) -> List<Rate> {
   timeline = @timeline()
@@ -194,7 +191,7 @@ fn documents(prefix: Str) -> List<Text> {
   texts
 }
 
-fn term_of(document: Printed, item: printed.Item) -> Term {
+fn term_of(document: Printed, item: Item) -> Term {
   Term {
     customer: document.customer,
     agreement: item.agreement,
@@ -224,9 +221,35 @@ fn check_lines(issued: [Printed], earlier: [Printed], due: Map<Term, List<Rate>>
   expect lines == expected
 }
 
+fn check_explanation(term: Term, item: Item, earlier: [Printed], due: Map<Term, List<Rate>>) {
+  // The customer can work the amount out from the explanation alone.
+  said = item.explanation()
+  expect said.cost == if said.rates.is_empty() { 0 } else { cost_of(said.rates) }
+  expect item.amount == said.cost - said.earlier.sum(pair => pair.1)
+
+  // And what it says is true, of each day and of each earlier document.
+  expect said.rates == (due.get(term) else [])
+  var billed = List<(Text, Int)>()
+  for document in earlier {
+    for other in document.items {
+      if term_of(document, other) == term { billed.push((document.label, other.amount)) }
+    }
+  }
+
+  expect said.earlier.sorted() == billed.sorted()
+}
+
+// A preview shows each document with a rule below it, and then a summary.
+fn previewed(output: Str) -> List<Text> {
+  parts = output.split_text("-".repeat(72) + "\n")
+  parts[..parts.size - 1].map(part => copy part)
+}
+
 fn run_and_compare(deals: Map<Int, Deal>, today: Int) {
   (old_invoices, old_credit_notes) = (documents("INV"), documents("CRN"))
   write_file("agreements.txt", agreements_text(deals))
+  preview = run_command("preview --today {date_of(today)}")
+  expect preview.exit_code == 0
   expect run_command("issue --credit-removed --today {date_of(today)}").exit_code == 0
   expect run_command("issue --today {date_of(today)}").stdout.starts_with("Nothing to issue")
 
@@ -235,11 +258,17 @@ fn run_and_compare(deals: Map<Int, Deal>, today: Int) {
   expect credit_notes[..old_credit_notes.size] == old_credit_notes
 
   new_texts = invoices[old_invoices.size..] + credit_notes[old_credit_notes.size..]
+  expect previewed(preview.stdout).sorted() == new_texts.sorted()
+
   issued = new_texts.map(text => read_document(text))
   earlier = (old_invoices + old_credit_notes).map(text => read_document(text))
   due = due_terms(deals, today)
   check_lines(issued, earlier, due)
   for document in issued {
+    for item in document.items {
+      check_explanation(term_of(document, item), item, earlier, due)
+    }
+
     expect document.date == date_of(today)
     expect document.total == document.items.sum(item => item.amount)
     expect issued.count(other => {

@@ -6,13 +6,13 @@ pub data Item { agreement: Text, first: Date, last: Date, amount: Int, reasons: 
 
 pub data Printed { label: Text, date: Date, customer: Text, items: List<Item>, total: Int }
 
-pub fn read_cents(word: Str) -> Int {
+fn read_cents(word: Str) -> Int {
   (whole, some(cents)) = word.cut('.') else panic("{word} has no cents")
   if cents.size != 2 { panic("{word} doesn't have two decimal places") }
   "{whole.replace(",", "")}{cents}".to_int() else panic("{word} isn't an amount")
 }
 
-pub fn read_date(word: Str) -> Date { Date.parse(word) else panic("{word} isn't a date") }
+fn read_date(word: Str) -> Date { Date.parse(word) else panic("{word} isn't a date") }
 
 pub fn read_document(text: Str) -> Printed {
   [heading, parties, body, foot] = text.split_text("\n\n") else panic("it has four paragraphs")
@@ -44,6 +44,57 @@ pub fn read_document(text: Str) -> Printed {
     customer: last_word(parties),
     items,
     total: sign * read_cents(last_word(foot)),
+  }
+}
+
+// What a day is called in an explanation, and the price that applies on it.
+pub data Rate { name: Text, price: Int = 0 }
+
+// `rates` has each day of the period, and is empty if it's said not to be due. `earlier` has the
+// label and the amount of each document that's said to have billed it.
+pub data Explanation { rates: List<Rate> = [], cost: Int, earlier: List<(Text, Int)> }
+
+// Fails the test unless the days that are listed make up the period.
+pub fn Item.explanation(self) -> Explanation {
+  length = time.days_between(@first, @last) + 1
+  count = @reasons.find_where(reason => reason.starts_with("Already ")) else @reasons.size
+  earlier = @reasons[count..].map(reason => read_earlier(reason))
+  if count == 1 {
+    if @reasons[0] == "No such period is due under the current agreements, so it costs 0.00" {
+      return Explanation { cost: 0, earlier }
+    }
+
+    rate = read_rate(@reasons[0].strip_suffix(", for the whole period") else panic("not whole"))
+    return Explanation { rates: List.filled(length, rate), cost: rate.price, earlier }
+  }
+
+  var rates = List<Rate>()
+  for reason in @reasons[..count - 1] {
+    (rate, some(rest)) = reason.cut_text(", for ") else panic("{reason} has no days")
+    days = rest.cut(' ').0.to_int() else panic("{reason} has no number of days")
+    (from, to) = (@date_of(rates.size), @date_of(rates.size + days - 1))
+    expect days > 0
+    expect rest == "{days} of {length} days ({if days == 1 { "{from}" } else { "{from} to {to}" }})"
+    rates.grow_by(days, read_rate(rate))
+  }
+
+  expect rates.size == length
+  cost = @reasons[count - 1].strip_prefix("By the day, the period costs ") else panic("no cost")
+  Explanation { rates, cost: read_cents(cost), earlier }
+}
+
+fn Item.date_of(self, day: Int) -> Date { Date.from_day_number(@first.day_number() + day) }
+
+fn read_rate(text: Str) -> Rate {
+  (name, price) = text.cut_text(" at ")
+  Rate { name, price: read_cents(price else "0.00") }
+}
+
+fn read_earlier(reason: Str) -> (Text, Int) {
+  match reason.words().list() {
+    ["Already", "invoiced", amount, "on", label] => (label, read_cents(amount))
+    ["Already", "credited", amount, "on", label] => (label, -read_cents(amount))
+    else => panic("{reason} doesn't name a document")
   }
 }
 
