@@ -32,6 +32,13 @@ pub spec fn is_cost_of(amount: Money, changes: [Change], period: Period) -> Bool
   days > 0 and -days < 2 * (amount.units * days - exact) <= days
 }
 
+// The one amount, in cents, that `is_cost_of` allows.
+pub spec fn cost_of(changes: [Change], period: Period) -> Int {
+  days = period.until.day_number() - period.from.day_number()
+  exact = sum_of_prices(changes, period.from.day_number(), period.until.day_number())
+  if days > 0 { (2 * exact + days).floor_div(2 * days) } else { 0 }
+}
+
 fn price_of(status: Status) -> Price {
   match status {
     :active(plan) => plan.price
@@ -63,6 +70,7 @@ pub fn charge_for(agreement: Agreement, period: Period) -> Charge {
   require period.from.day_number() < period.until.day_number()
   claim result.subject == Subject { customer: agreement.customer, agreement: agreement.id, period }
   claim is_cost_of(result.amount, agreement.changes, period)
+  claim result.amount.units == cost_of(agreement.changes, period)
 
   (from, until) = (period.from.day_number(), period.until.day_number())
   var spans = List<Span>(), day = from, cent_days = 0
@@ -98,15 +106,111 @@ pub proof fn cost_is_between_the_prices(agreement: Agreement, period: Period, lo
 }
 
 // A period comes due on its first day, and an agreement's first period on the day that it starts.
-pub fn due_periods(agreement: Agreement, today: InputDate) -> List<Period> {
-  agreement.schedule.periods(agreement.changes[0].date, today)
+pub spec fn is_due(agreement: Agreement, period: Period, today: Date) -> Bool {
+  start = agreement.changes[0].date
+  agreement.schedule.has_period(period)
+    and start < period.until
+    and start <= today
+    and period.from <= today
+}
+
+pub spec fn is_due_under(subject: Subject, agreement: Agreement, today: Date) -> Bool {
+  subject.customer == agreement.customer
+    and subject.agreement == agreement.id
+    and is_due(agreement, subject.period, today)
+}
+
+// What one agreement says should have been charged for a period, in cents.
+pub spec fn cost_under(subject: Subject, agreement: Agreement, today: Date) -> Int {
+  if not is_due_under(subject, agreement, today) { return 0 }
+  cost_of(agreement.changes, subject.period)
+}
+
+pub spec fn cost_due(subject: Subject, agreements: [Agreement], today: Date) -> Int {
+  agreements.sum(agreement => cost_under(subject, agreement, today))
+}
+
+pub spec fn charged_for(subject: Subject, charges: [Charge]) -> Int {
+  charges.sum(charge => if charge.subject == subject { charge.amount.units } else { 0 })
 }
 
 // Lists a charge for every period that has come due, even if it's free.
 pub fn charges_through(agreements: [Agreement], today: InputDate) -> List<Charge> {
-  agreements.flat_map(agreement => {
-    due_periods(agreement, today).map(period => charge_for(agreement, period))
-  })
+  // Each due period of each agreement is there once, at its cost, and nothing else is.
+  claim every subject: Subject {
+    result.count(charge => charge.subject == subject)
+      == agreements.count(agreement => is_due_under(subject, agreement, today))
+  }
+
+  claim every subject: Subject {
+    charged_for(subject, result) == cost_due(subject, agreements, today)
+  }
+
+  var charges = List<Charge>()
+  for at, agreement in agreements {
+    invariant every subject: Subject {
+      charges.count(charge => charge.subject == subject)
+        == agreements[..at].count(each => is_due_under(subject, each, today))
+    }
+
+    charges.append(charges_under(agreement, today))
+  }
+
+  charges
+}
+
+fn charges_under(agreement: Agreement, today: InputDate) -> List<Charge> {
+  claim every subject: Subject {
+    result.count(charge => charge.subject == subject)
+      == if is_due_under(subject, agreement, today) { 1 } else { 0 }
+  }
+
+  claim every subject: Subject {
+    charged_for(subject, result) == cost_under(subject, agreement, today)
+  }
+
+  periods = due_periods(agreement, today)
+  var charges = List<Charge>()
+  for at, period in periods {
+    invariant every subject: Subject {
+      is_its_own = subject.customer == agreement.customer and subject.agreement == agreement.id
+      charges.count(charge => charge.subject == subject)
+        == if is_its_own { periods[..at].count_of(subject.period) } else { 0 }
+    }
+
+    invariant every charge in charges {
+      charge.amount.units == cost_of(agreement.changes, charge.subject.period)
+    }
+
+    charges.push(charge_for(agreement, period))
+  }
+
+  prove every subject: Subject {
+    charged_for(subject, charges)
+      == charges.count(charge => charge.subject == subject)
+        * cost_of(agreement.changes, subject.period)
+  } by {
+    sum_of_equal_charges(subject, charges, cost_of(agreement.changes, subject.period))
+  }
+
+  charges
+}
+
+fn due_periods(agreement: Agreement, today: InputDate) -> List<Period> {
+  claim every period: Period {
+    result.count_of(period) == if is_due(agreement, period, today) { 1 } else { 0 }
+  }
+
+  agreement.schedule.periods(agreement.changes[0].date, today)
+}
+
+proof fn sum_of_equal_charges(subject: Subject, charges: [Charge], cost: Int) {
+  require every charge in charges { charge.subject != subject or charge.amount.units == cost }
+  claim charged_for(subject, charges) == charges.count(charge => charge.subject == subject) * cost
+
+  if not charges.is_empty() {
+    sum_of_equal_charges(subject, charges[..charges.size - 1], cost)
+  }
 }
 
 proof fn sum_is_between(changes: [Change], from: Int, until: Int, low: Int, high: Int) {
