@@ -1,6 +1,7 @@
 // Compares the charges with the history, and makes the documents that close the gap.
 import time { Date }
-import ./agreements { Book, Money, Party }
+import ./agreements { Agreement, Book, Money, Party }
+import ./calendar { InputDate }
 import ./explain
 import ./history { Amount, Document, History, Kind, Line }
 import ./pricing { Charge, Subject }
@@ -39,6 +40,35 @@ pub spec fn is_settled(charges: [Charge], documents: [Document]) -> Bool {
   every scope: Scope { billed(documents, scope) == charged(charges, scope) }
 }
 
+spec fn is_each_period_settled(charges: [Charge], documents: [Document]) -> Bool {
+  every subject: Subject {
+    billed(documents, :subject(subject)) == charged(charges, :subject(subject))
+  }
+}
+
+// Each due period has been billed just what the agreements say, and any other period nothing.
+pub spec fn is_up_to_date(documents: [Document], agreements: [Agreement], today: Date) -> Bool {
+  every subject: Subject {
+    billed(documents, :subject(subject)) == pricing.cost_due(subject, agreements, today)
+  }
+}
+
+// Adds to the history what has to be issued for it to match the agreements.
+pub fn catch_up(edit history: History, book: Book, today: InputDate) {
+  claim (old history.documents).is_prefix_of(history.documents)
+  claim if succeeds { is_up_to_date(history.documents, book.agreements, today) }
+  claim if is_up_to_date(old history.documents, book.agreements, today) {
+    succeeds and history.documents == old history.documents
+  }
+
+  charges = pricing.charges_through(book.agreements, today)
+  prove every subject: Subject {
+    charged(charges, :subject(subject)) == pricing.charged_for(subject, charges)
+  }
+
+  settle(edit history, charges, book, today)
+}
+
 // What was billed for this period is so far from any price that no run can have issued it.
 pub data ImpossibleTotal { subject: Subject }
 
@@ -55,12 +85,12 @@ spec fn total_of(balances: Map<Subject, Money>, scope: Scope) -> Int {
 
 // Adds to the history what has to be issued: for each customer, at most one invoice and one credit
 // note, with a line for each period that's wrong.
-pub fn settle(edit history: History, charges: [Charge], book: Book, today: Date) {
+fn settle(edit history: History, charges: [Charge], book: Book, today: Date) {
   claim (old history.documents).is_prefix_of(history.documents)
   claim if succeeds { is_settled(charges, history.documents) }
 
   // With the claim above, this says that a rerun issues nothing.
-  claim if is_settled(charges, old history.documents) {
+  claim if is_each_period_settled(charges, old history.documents) {
     succeeds and history.documents == old history.documents
   }
 
@@ -153,7 +183,7 @@ fn find_differences(charges: [Charge], documents: [Document]) -> List<Difference
     owed(result, scope) == charged(charges, scope) - billed(documents, scope)
   }
 
-  claim if is_settled(charges, documents) { result.is_empty() }
+  claim if is_each_period_settled(charges, documents) { result.is_empty() }
 
   balances = find_balances(charges, documents)
 

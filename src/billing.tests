@@ -1,6 +1,5 @@
 import ./agreements_file
 import ./helpers { date }
-import ./pricing
 
 const acme = "customer acme Acme\nagreement web monthly\n2026-04-01 start Basic at 30\n"
 const bo = "customer bo Bo\nagreement web yearly\n2026-05-05 start Basic at 365\n"
@@ -9,7 +8,7 @@ const bo = "customer bo Bo\nagreement web yearly\n2026-05-05 start Basic at 365\
 fn History.run(edit self, customers: Str, today: Str) -> List<Text> {
   book = agreements_file.parse("firm Northwind\ncurrency EUR\n{customers}")
   before = @documents.size
-  settle(edit self, pricing.charges_through(book.agreements, date(today)), book, date(today))
+  catch_up(edit self, book, date(today))
   @documents[before..].flat_map(document => document.lines.map(line => {
     "{document.label()} {document.recipient.name} {line.period.from} {line.amount}"
   }))

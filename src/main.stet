@@ -39,6 +39,29 @@ claim before folder.save_history(now) {
   last pricing.charges_through returned charges and billing.is_settled(charges, now.documents)
 }
 
+// It's then right for the agreements that were read and the run's date, and it wasn't before.
+claim before folder.save_history(now) {
+  last folder.load_agreements returned book
+    and last folder.load_history returned was
+    and last work_out(today) returned _
+    and billing.is_up_to_date(now.documents, book.agreements, today)
+    and not billing.is_up_to_date(was.documents, book.agreements, today)
+}
+
+// The run's date is the one on the command line, or else the machine's.
+claim before work_out(today) {
+  last cli.read<Options>(_, _, _, _, _) returned options
+    and (options.today == today or (options.today is none and local_date returned today))
+}
+
+// A document only gets a file once it's in the saved history.
+claim before folder.write_missing_documents(filed) {
+  (last folder.save_history(saved) returned _ and saved.documents == filed.documents)
+    or (folder.save_history never called
+      and last folder.load_history returned was
+      and was.documents == filed.documents)
+}
+
 claim never uses files except [
   files.read,
   folder.lock,
@@ -90,7 +113,7 @@ fn work_out(today: InputDate) -> Outcome {
   var history = folder.load_history()
   safeguards.check_follows(history, book, today)
   issued_before = history.documents.size
-  billing.settle(edit history, pricing.charges_through(book.agreements, today), book, today)
+  billing.catch_up(edit history, book, today)
   removed_agreements = safeguards.removed_agreements(history.documents[issued_before..], book)
   Outcome { history, issued_before, removed_agreements }
 }
@@ -106,6 +129,13 @@ fn preview(today: InputDate) {
 }
 
 fn issue(today: InputDate, options: IssueOptions) {
+  // A run can't report success and leave something unbilled. `filed` is the saved history.
+  claim if succeeds {
+    last folder.load_agreements returned book
+      and last folder.write_missing_documents(filed) returned _
+      and billing.is_up_to_date(filed.documents, book.agreements, today)
+  }
+
   safeguards.check_not_future(today, local_date())
   _lock = folder.lock()
   outcome = work_out(today)

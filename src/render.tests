@@ -2,7 +2,6 @@ import ./agreements_file
 import ./billing
 import ./helpers { date }
 import ./history { History }
-import ./pricing
 
 const acme = """
   firm Northwind
@@ -18,9 +17,7 @@ const acme = """
 fn last_document(versions: [Text], today: Str) -> Text {
   var issued = History.new()
   for version in versions {
-    book = agreements_file.parse(version)
-    charges = pricing.charges_through(book.agreements, date(today))
-    billing.settle(edit issued, charges, book, date(today))
+    billing.catch_up(edit issued, agreements_file.parse(version), date(today))
   }
 
   document(issued.documents.last() else panic("nothing was issued"))
