@@ -15,6 +15,12 @@ pub type Status = not_started | active(Plan) | paused | cancelled
 // The status applies from `date` until the next change. Of two on one date, the second wins.
 pub data Change { date: InputDate, status: Status }
 
+pub spec fn status_on(changes: [Change], day: Int) -> Status {
+  latest = changes.last() else return :not_started
+  if latest.date.day_number() > day { return status_on(changes[..changes.size - 1], day) }
+  latest.status
+}
+
 // The first change is the agreement's start.
 pub type Timeline = List<Change>
   where it.size > 0 and every i in 1..it.size { it[i - 1].date <= it[i].date }

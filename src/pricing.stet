@@ -1,6 +1,6 @@
 // What should have been charged under the agreements.
 import time { Date, DayNumber }
-import ./agreements { Agreement, Change, Money, Price, Status, max_price }
+import ./agreements { Agreement, Change, Money, Price, Status, max_price, status_on }
 import ./calendar { InputDate, Period }
 
 // One period of one agreement. Charges and what was billed for them are matched by this.
@@ -16,9 +16,7 @@ pub data Charge { subject: Subject, amount: Price, spans: List<Span> }
 pub spec fn price_on(changes: [Change], day: Int) -> Int {
   claim 0 <= result <= max_price.units
 
-  latest = changes.last() else return 0
-  if latest.date.day_number() > day { return price_on(changes[..changes.size - 1], day) }
-  if latest.status is :active(plan) { plan.price.units } else { 0 }
+  if status_on(changes, day) is :active(plan) { plan.price.units } else { 0 }
 }
 
 pub spec fn sum_of_prices(changes: [Change], from: Int, until: Int) -> Int {
@@ -39,6 +37,15 @@ pub spec fn cost_of(changes: [Change], period: Period) -> Int {
   if days > 0 { (2 * exact + days).floor_div(2 * days) } else { 0 }
 }
 
+// The spans make up the days from `from` until `until`, in order, and each has its days' status.
+pub spec fn explains(spans: [Span], changes: [Change], from: Int, until: Int) -> Bool {
+  last = spans.last() else return from == until
+  last.from < last.until
+    and last.until == until
+    and every day in last.from..until { status_on(changes, day) == last.status }
+    and explains(spans[..spans.size - 1], changes, from, last.from)
+}
+
 fn price_of(status: Status) -> Price {
   match status {
     :active(plan) => plan.price
@@ -50,14 +57,13 @@ fn price_of(status: Status) -> Price {
 fn span_from(changes: [Change], from: DayNumber, limit: DayNumber) -> Span {
   require from < limit
   claim result.from == from and from < result.until <= limit
+  claim every day in from..result.until { status_on(changes, day) == result.status }
   claim every day in from..result.until { price_on(changes, day) == price_of(result.status).units }
 
   var span = Span { from, until: limit, status: :not_started }
   for at, change in changes {
     // The span is right for the changes that have been seen so far.
-    invariant every day in from..span.until {
-      price_on(changes[..at], day) == price_of(span.status).units
-    }
+    invariant every day in from..span.until { status_on(changes[..at], day) == span.status }
 
     day = change.date.day_number()
     if day <= from { span.status = change.status } else { span.until = min(span.until, day) }
@@ -71,12 +77,19 @@ pub fn charge_for(agreement: Agreement, period: Period) -> Charge {
   claim result.subject == Subject { customer: agreement.customer, agreement: agreement.id, period }
   claim is_cost_of(result.amount, agreement.changes, period)
   claim result.amount.units == cost_of(agreement.changes, period)
+  claim explains(
+    result.spans,
+    agreement.changes,
+    period.from.day_number(),
+    period.until.day_number(),
+  )
 
   (from, until) = (period.from.day_number(), period.until.day_number())
   var spans = List<Span>(), day = from, cent_days = 0
   while day < until {
     invariant from <= day <= until
     invariant cent_days == sum_of_prices(agreement.changes, from, day)
+    invariant explains(spans, agreement.changes, from, day)
 
     span = span_from(agreement.changes, day, until)
     spec price = price_of(span.status).units
