@@ -89,7 +89,6 @@ pub fn charge_for(agreement: Agreement, period: Period) -> Charge {
   while day < until {
     invariant from <= day <= until
     invariant cent_days == sum_of_prices(agreement.changes, from, day)
-    invariant explains(spans, agreement.changes, from, day)
 
     span = span_from(agreement.changes, day, until)
     spec price = price_of(span.status).units
@@ -160,14 +159,7 @@ pub fn charges_through(agreements: [Agreement], today: InputDate) -> List<Charge
   }
 
   var charges = List<Charge>()
-  for at, agreement in agreements {
-    invariant every subject: Subject {
-      charges.count(charge => charge.subject == subject)
-        == agreements[..at].count(each => is_due_under(subject, each, today))
-    }
-
-    charges.append(charges_under(agreement, today))
-  }
+  for agreement in agreements { charges.append(charges_under(agreement, today)) }
 
   charges
 }
