@@ -101,6 +101,8 @@ test "a line that's wrong, repeated or out of place is refused" {
   expect mistake_after_start("customer bo Bo\n2026-02-01 cancel")
     == "7: a dated line goes under an agreement"
   expect mistake_in("firm N\nagreement web monthly") == "2: an agreement goes under a customer"
+  expect mistake_after_start("customer bo") == "6: expected `customer ID NAME`"
+  expect mistake_in("currency US dollars") == "1: expected one word for the currency, such as EUR"
   expect mistake_in("") == "0: it needs a line `firm NAME`"
   expect mistake_in("firm N") == "0: it needs a line such as `currency EUR`"
 }

@@ -54,6 +54,9 @@ test "agreements that are wrong or missing are reported" with scenarios {
     write_file("agreements.txt", agreements + "2020-04-31 cancel\n")
     expect run_command("preview")
       == refused("agreements.txt:9: 2020-04-31 isn't a date, such as 2026-01-31")
+    write_file("agreements.txt", agreements.replace("currency EUR", ""))
+    expect run_command("issue") == refused("agreements.txt: it needs a line such as `currency EUR`")
+    expect read_file("history.json") is none
     remove_file("agreements.txt")
     expect run_command("preview") == refused("agreements.txt: no such file or folder")
   })
@@ -160,6 +163,25 @@ test "an amount that's been changed in the history isn't billed again" with scen
   })
 }
 
+test "a history whose total for a period no run can have issued is refused" with scenarios {
+  with_tool(() => {
+    _ = run_command("issue --today 2020-05-01")
+
+    // April is now there twice, at the highest price, and there's nothing to compare that with.
+    damaged = without_checksum(contents("history.json"))
+      .replace(`"amount": 30.00`, `"amount": 999999999.99`)
+      .replace(`"from": "2020-05-01"`, `"from": "2020-04-01"`)
+      .replace(`"until": "2020-06-01"`, `"until": "2020-05-01"`)
+    write_file("history.json", damaged)
+    remove_file("issued/INV-000001.txt")
+    expect run_command("issue --today 2020-05-01") == refused(
+      "history.json is damaged, so restore it from a backup: "
+        + "its total for acme web, 2020-04-01 to 2020-04-30 is impossible"
+    )
+    expect contents("history.json") == damaged
+  })
+}
+
 test "a history without a checksum is given one with its next document" with scenarios {
   with_tool(() => {
     _ = run_command("issue --today 2020-04-01")
@@ -218,6 +240,20 @@ test "a date in the future can be previewed, but not issued" with scenarios {
   })
 }
 
+// The simulated clock starts at 09:00 UTC on 2027-03-01, when it's still February at UTC-10.
+test "without --today, a run has the machine's local date" with scenarios {
+  (zone_name, today, tomorrow) =
+    each(("UTC0", "2027-03-01", "2027-03-02"), ("HST10", "2027-02-28", "2027-03-01"))
+  files: [(Str, [u8])] = [("agreements.txt", agreements)]
+  scenarios.run(main, autostart: false, settings: ["TZ={zone_name}"], files: files, () => {
+    expect run_command("issue --today {tomorrow}")
+      == refused("{tomorrow} hasn't come yet, so it can only be previewed")
+    expect run_command("issue").exit_code == 0
+    expect contents("issued/INV-000001.txt").lines()[0].ends_with(today)
+    expect run_command("issue --today {today}").stdout == "Nothing to issue through {today}.\n"
+  })
+}
+
 test "a run can't go back in time, or change the currency" with scenarios {
   with_tool(() => {
     _ = run_command("issue --today 2020-05-01")
@@ -242,6 +278,17 @@ test "a removed agreement is only credited on request" with scenarios {
 
     expect run_command("issue --credit-removed").stdout.contains("1 credit note for EUR 60.00.")
     expect run_command("issue").stdout.starts_with("Nothing to issue")
+  })
+}
+
+test "another customer's agreement with the same id doesn't hide a removal" with scenarios {
+  with_tool(() => {
+    _ = run_command("issue --today 2020-05-01")
+    write_file("agreements.txt", agreements.replace("customer acme", "customer apex"))
+    saved = contents("history.json")
+    refusal = run_command("issue")
+    expect refusal.exit_code == 1 and refusal.stderr.contains("no longer has acme/web.")
+    expect contents("history.json") == saved
   })
 }
 

@@ -14,6 +14,10 @@ pub fn check_not_future(today: Date, real_date: Date) {
 }
 
 pub fn check_follows(history: History, book: Book, today: Date) {
+  claim fails
+    == (history.documents.last() is some(last)
+      and (today < last.date or book.currency != last.currency))
+
   latest = history.documents.last() else return
 
   // Going back in time would credit the periods that have come due since.
