@@ -49,12 +49,15 @@ data Deal {
 type Slot = Int where 0 <= it <= 2
 type Wait = Int where 0 <= it <= 70
 
-// A run follows each step.
-type Step =
+type Edit =
   | agree(Slot, Deal)  // This may rewrite an agreement that has been billed.
   | enter(Slot, u8, Event)
   | remove(Slot)
-  | wait(days: Wait)
+
+type Edits = List<Edit> where it.size <= 4
+
+// What happens between one run and the next.
+data Step { edits: Edits, days: Wait }
 
 const first_day = 18_231
 
@@ -289,23 +292,25 @@ fn run_and_compare(deals: Map<Int, Deal>, today: Int) {
 // The bound keeps the last run before the simulated machine's own date.
 type Steps = List<Step> where it.size <= 12
 
-test "each line of each document matches a day-by-day model" (first: Deal, steps: Steps)
+test "each line of each document matches a day-by-day model" (first: [Deal; 3], steps: Steps)
     with scenarios {
   set_time_limit(120s)
   scenarios.run(main.main, autostart: false, () => {
-    var deals = Map<Int, Deal>(), today = first.start.day()
-    deals[0] = first
+    var deals = Map<Int, Deal>(), today = first[0].start.day()
+    for slot, deal in first { deals[slot] = deal }
     run_and_compare(deals, today)
     for step in steps {
-      match step {
-        :agree(slot, deal) => deals[slot] = deal
-        :enter(slot, after, event) => if edit deals.get(slot) is some(deal) {
-          deal.events.push((after, event))
+      for change in step.edits {
+        match change {
+          :agree(slot, deal) => deals[slot] = deal
+          :enter(slot, after, event) => if edit deals.get(slot) is some(deal) {
+            deal.events.push((after, event))
+          }
+          :remove(slot) => _ = deals.swap_remove(slot)
         }
-        :remove(slot) => _ = deals.swap_remove(slot)
-        :wait(days) => today += days
       }
 
+      today += step.days
       run_and_compare(deals, today)
     }
   })
