@@ -11,6 +11,9 @@ SPEC.md leaves these open. Each has the answer that the program uses today.
   But a deletion is as likely to be a slip or a tidy-up, and a credit note can't be taken back, so
   the run asks to be told that it's meant.
 - **Does a pause move the billing day?** No. Paused days are free, and the periods stay put.
+- **Should a document's file that someone has edited stop the billing?** Yes, even for a note such
+  as "Paid". An issued document never changes, and the difference may be the only sign that the
+  history is wrong.
 - **Tax, payments and several currencies** aren't mentioned, so there are none.
 
 ## Rules that must always hold
@@ -41,6 +44,9 @@ SPEC.md leaves these open. Each has the answer that the program uses today.
 - `issue` refuses a date after the machine's own. Both commands refuse a date before the latest
   document's, and a currency other than that document's.
 - Both commands refuse a damaged history, or one that lacks a document whose file is in `issued/`.
+  Damage includes a wrong checksum, but not other spacing or line endings, or having no checksum.
+- Both commands refuse to go on if a document's file differs from its record by even a byte. So an
+  issued document's layout can't change. Files in `issued/` that aren't named like one are ignored.
 - `issue` writes again any document whose file is missing from `issued/`, and says so. So copy the
   files out to send them, and don't move them.
 - A second `issue` waits for the first to finish.

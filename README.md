@@ -59,8 +59,10 @@ support, 2026-04-01 to 2026-06-30                                  59.34
 Total credited                                                 EUR 74.34
 ```
 
-`history.json` is the record of what's been issued. Back it up, and don't edit it. The exit code is
-0 if all went well, 1 if the run was refused or failed, and 2 for a wrong command line.
+`history.json` is the record of what's been issued. Back it up, and don't edit it or the files in
+`issued/`, since both commands stop if those disagree. If you know that it's a document's file that
+was changed, delete that file, and `issue` writes it again. The exit code is 0 if all went well, 1
+if the run was refused or failed, and 2 for a wrong command line.
 
 ## The agreements
 | Line | Meaning |
@@ -87,26 +89,45 @@ Total credited                                                 EUR 74.34
 
 ## What's proved, and what's tested
 Proved, for every input:
-- Whenever the history is saved, each customer's invoices minus credit notes equal the charges that
-  were worked out, to the cent. That also holds for each period, so none is credited more than it
-  was invoiced.
-- If the history already matches the charges, nothing is added to it.
+- Whenever the history is saved, and whenever `issue` succeeds, each period's invoices minus credit
+  notes equal what the agreements that were read say it costs, to the cent. That's nothing if the
+  period isn't due by the run's date, which is `--today` or else the machine's. So each customer's
+  total is right too, and no period is credited more than it was invoiced.
+- If the history that was loaded is already right, it isn't saved again.
 - A history that's saved begins with all the documents that were loaded, unchanged. Invoices and
   credit notes are each numbered 1, 2, 3 and so on.
-- The periods that are listed for a range of dates cover it with no gap or overlap. Each begins on
-  the billing day, or on the last day of a month that's too short for it.
+- If the JSON that's made from a history is accepted again, it gives the same documents.
+- If an agreement's dated lines are accepted, each day has the plan, pause or cancellation that they
+  give it, in whatever order they were written. Without `renewing`, its start is its billing day.
+- Each period that has come due is charged once, and no other is. An agreement's periods have no gap
+  or overlap. Each begins on the billing day, or on the last day of a month that's too short for it.
 - A period costs the average of its days' prices, to the nearest cent. That's never more than its
   dearest day's price, or less than its cheapest.
-- A preview writes no file.
+- The runs of days from which an explanation is written make up the period, and each has the plan,
+  pause or cancellation that applied on those days.
+- A preview writes no file. `issue` only writes the documents' files from a history that it has just
+  loaded or saved, and never replaces one.
 
-Only tested:
-- Reading the agreements, gathering each one's periods from its start through today into the list
-  of charges, and the text of the documents. Generated edits and runs compare the printed totals
-  with a day-by-day model.
-- That the history reads back as it was saved, that documents' files stay as they were written, and
-  that a preview shows what a run issues.
+The proofs stop at text and at the disk. They begin with each line of the agreements already read,
+and end with documents that haven't been laid out yet. So these are only tested:
+- Reading the agreements' lines, accepting the right ones and refusing the rest, such as an id
+  that's used twice.
+- The text of the documents. Generated edits and runs compare each printed line's period and amount
+  with a day-by-day model. They also check each explanation: its days make up the period at the
+  model's prices, it names just the earlier documents for that period, and its cost, less those, is
+  the line's amount.
+- That a preview shows what a run issues, and that a run gives a customer at most one invoice and
+  one credit note.
+- That a saved history reaches the disk and is accepted again, and so that a rerun issues nothing.
 - That a kill, a power cut, a failing disk or a second run at once loses and repeats nothing.
-- The refusals in NOTES.md, and a run of 2,000 customers with ten years to catch up on.
+- The machine's local date, the refusals in NOTES.md, and a run of 2,000 customers with ten years to
+  catch up on.
 
-Checked on each run: the numbers in `history.json` are in sequence, and reach as far as the files in
-`issued/`. An amount that someone has edited there isn't detected.
+Checked on each run:
+- `history.json` matches its checksum, and its numbers are in sequence.
+- Each document's file in `issued/` has a record there, and is just what that record says.
+
+Those checks catch damage and slips, but not someone who alters the history and the files to match.
+Nor can they notice an old backup of the history if the later documents' files are gone too. A
+history from before there were checksums gets one with its next document. Until then, a changed
+amount in it only shows if that document's file is there.
