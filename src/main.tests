@@ -1,7 +1,7 @@
 // These tests run the real main on a simulated machine.
 import server/scenarios {
   CommandResult, check_all_or_nothing, check_concurrent, read_file, remove_file, run_command,
-  write_file,
+  start_command, write_file,
 }
 
 const agreements = """
@@ -223,6 +223,16 @@ test "whatever fails, a run issues everything once or nothing" with scenarios {
     _ = run_command("issue --today 2020-05-01")
     write_file("agreements.txt", agreements + "2020-04-21 cancel\n")
     check_all_or_nothing("issue --today 2020-05-05", reads: ["preview --today 2020-05-05"])
+  })
+}
+
+test "an invoice is still reported if its run's output was lost" with scenarios {
+  with_tool(() => {
+    first = start_command("issue --today 2020-04-01")
+    first.close_output()
+    expect first.wait_for_exit(1m) == 1
+    expect run_command("issue --today 2020-04-01").stdout.contains("INV-000001")
+    expect first.stderr().contains("What was due has been issued.")
   })
 }
 
