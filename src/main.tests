@@ -236,6 +236,18 @@ test "an invoice is still reported if its run's output was lost" with scenarios 
   })
 }
 
+// The second run is the first one's recovery, which can fail too.
+test "whatever fails, some run names each document that's issued" with scenarios {
+  with_tool(() => {
+    _ = run_command("issue --today 2020-05-01")
+    write_file("agreements.txt", agreements + "2020-04-21 cancel\n")
+    command = "issue --today 2020-05-05"
+    var output = simulate(() => run_command(command).stdout + run_command(command).stdout)
+    output.add(run_command(command).stdout)
+    expect output.contains("INV-000002") and output.contains("CRN-000001")
+  })
+}
+
 test "two commands at once act as if one ran after the other" with scenarios {
   (first, second) = (each("issue", "preview"), each("issue", "preview"))
   with_tool(() => check_concurrent("{first} --today 2020-05-05", "{second} --today 2020-05-05"))
