@@ -49,4 +49,6 @@ SPEC.md leaves these open. Each has the answer that the program uses today.
   issued document's layout can't change. Files in `issued/` that aren't named like one are ignored.
 - `issue` writes again any document whose file is missing from `issued/`, and says so. So copy the
   files out to send them, and don't move them.
+- `issue` names each document before it writes its file. So one that a failed run didn't name is
+  named by the next, as missing. If it can't print the names, it stops before writing those files.
 - A second `issue` waits for the first to finish.

@@ -72,23 +72,25 @@ fn names_in_issued() -> List<Text> {
   io.list_names("issued") catch io.Error { reason: :missing, .. } { [] }
 }
 
-// Writes a file for each document that has none, and returns their positions in the history. That
-// also finishes the work of a run that was cut off. It never replaces a file.
-pub fn write_missing_documents(history: History) -> List<Int> {
+// Returns the names of those of the documents' files that aren't in issued/.
+pub fn missing_files(documents: [Document]) -> List<Text> {
+  present = Set.of(names_in_issued())
+  documents.map(file_name).filter(name => not present.has(name))
+}
+
+// Writes a file for each document that has none. That also finishes the work of a run that was cut
+// off. It never replaces a file.
+pub fn write_missing_documents(history: History) {
   claim never uses files except [files.read, io.sync_parent, io.save_new]
 
-  present = Set.of(names_in_issued())
-  var written = List<Int>()
-  for at, document in history.documents {
+  missing = Set.of(missing_files(history.documents))
+  if missing.is_empty() { return }
+
+  // A run that was cut off may have saved the history without syncing it, and a document's file
+  // mustn't outlast its record in a power cut.
+  io.sync_parent("history.json")
+  for document in history.documents {
     name = file_name(document)
-    if present.has(name) { continue }
-
-    // A run that was cut off may have saved the history without syncing it, and a document's file
-    // mustn't outlast its record in a power cut.
-    if written.is_empty() { io.sync_parent("history.json") }
-    io.save_new("issued/{name}", render.document(document))
-    written.push(at)
+    if missing.has(name) { io.save_new("issued/{name}", render.document(document)) }
   }
-
-  written
 }

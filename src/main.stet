@@ -144,19 +144,19 @@ fn issue(today: InputDate, options: IssueOptions) {
   }
 
   if not outcome.new_documents().is_empty() { folder.save_history(outcome.history) }
-  written = folder.write_missing_documents(outcome.history) catch e {
+  report_and_write_files(outcome) catch e {
     fail Problem {
       message: "{e.unquoted()}. What was due has been issued. Run this again to write its files.",
     }
   }
 
-  var report = ""
-  for at in written {
-    if at >= outcome.issued_before { break }
-    report.add(
-      "Wrote issued/{folder.file_name(outcome.history.documents[at])}, which was missing.\n"
-    )
-  }
+  io.write_stdout(render.issued(outcome.new_documents(), today))
+}
 
-  io.write_stdout(report + render.issued(outcome.new_documents(), today))
+// The report comes first. If a run is cut off before it has named a document, that document still
+// has no file, and so the next run names it.
+fn report_and_write_files(outcome: Outcome) {
+  missing = folder.missing_files(outcome.history.documents[..outcome.issued_before])
+  io.write_stdout(render.listing(missing, outcome.new_documents()))
+  folder.write_missing_documents(outcome.history)
 }

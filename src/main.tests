@@ -114,7 +114,7 @@ test "a lost file is written again as it was, whatever the agreements now say" w
     remove_file("issued/INV-000001.txt")
     write_file("agreements.txt", agreements.replace("Acme Ltd", "Apex").replace("Basic", "Lite"))
     expect run_command("issue --today 2020-04-02").stdout
-      == "Wrote issued/INV-000001.txt, which was missing.\nNothing to issue through 2020-04-02.\n"
+      == "Writing issued/INV-000001.txt, which is missing.\nNothing to issue through 2020-04-02.\n"
     expect contents("issued/INV-000001.txt") == invoice
   })
 }

@@ -34,15 +34,21 @@ pub fn preview(drafts: [Document], today: Date) -> Text {
   text + "Would issue {summary(drafts)}.\nThis is a preview, and nothing has been issued.\n"
 }
 
-pub fn issued(documents: [Document], today: Date) -> Text {
-  if documents.is_empty() { return nothing_to_issue(today) }
-
+// Has a line for each file that a run is about to write.
+pub fn listing(missing_files: [Text], new_documents: [Document]) -> Text {
   var text = ""
-  for each in documents {
+  for name in missing_files { text.add("Writing issued/{name}, which is missing.\n") }
+  for each in new_documents {
     text.add(columns("{each.label()}  {each.recipient.name}", money(each.total())))
   }
 
-  text + "Issued {summary(documents)}. The files are in issued/.\n"
+  text
+}
+
+pub fn issued(documents: [Document], today: Date) -> Text {
+  if documents.is_empty() { return nothing_to_issue(today) }
+
+  "Issued {summary(documents)}. The files are in issued/.\n"
 }
 
 fn nothing_to_issue(today: Date) -> Text { "Nothing to issue through {today}.\n" }
