@@ -1,7 +1,8 @@
 // These tests run the real main on a simulated machine.
+import file_details
 import server/scenarios {
-  CommandResult, check_all_or_nothing, check_concurrent, read_file, remove_file, run_command,
-  start_command, write_file,
+  CommandResult, check_all_or_nothing, check_concurrent, main_host, read_file, remove_file,
+  run_command, start_command, write_file,
 }
 
 const agreements = """
@@ -326,5 +327,19 @@ test "a history that's lost or out of date doesn't lead to a number being used t
     expect run_command("issue") == refused("issued/INV-000002.txt {advice}")
     remove_file("history.json")
     expect run_command("preview") == refused("issued/INV-000001.txt {advice}")
+  })
+}
+
+test "a link to a history that isn't there doesn't start the billing over" with scenarios {
+  with_tool(() => {
+    _ = run_command("issue --today 2020-04-01")
+    remove_file("issued/INV-000001.txt")
+    main_host().run_function(() => {
+      io.rename("history.json", "moved.json")
+      file_details.make_symlink("shared.json", "history.json")
+    })
+
+    expect run_command("issue --today 2020-05-01")
+      == refused("history.json: no such file or folder")
   })
 }
