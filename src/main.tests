@@ -343,3 +343,24 @@ test "a link to a history that isn't there doesn't start the billing over" with 
       == refused("history.json: no such file or folder")
   })
 }
+
+test "what's there but can't be read is never taken to be absent" with scenarios {
+  with_tool(() => {
+    _ = run_command("issue --today 2020-04-01")
+    name = each("history.json", "issued", "issued/INV-000001.txt")
+    is_broken_link = each(true, false)
+    main_host().run_function(() => {
+      path = system.any_path(name)
+      if is_broken_link {
+        io.rename(path, "moved")
+        file_details.make_symlink("nowhere", path)
+      } else {
+        file_details.chmod(path, 0)
+      }
+    })
+
+    result = run_command("{each("issue", "preview")} --today 2020-05-01")
+    expect result.exit_code == 1 and result.stdout == ""
+    expect result.stderr.replace("/:", ":").starts_with("invoices: {name}: ")
+  })
+}
