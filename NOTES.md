@@ -47,6 +47,8 @@ SPEC.md leaves these open. Each has the answer that the program uses today.
   Damage includes a wrong checksum, but not other spacing or line endings, or having no checksum.
 - Both commands refuse to go on if a document's file differs from its record by even a byte. So an
   issued document's layout can't change. Files in `issued/` that aren't named like one are ignored.
+- Both commands stop if `history.json`, `issued/` or a document's file is there but can't be read,
+  as with a link that leads nowhere.
 - `issue` writes again any document whose file is missing from `issued/`, and says so. So copy the
   files out to send them, and don't move them.
 - `issue` names each document before it writes its file. So one that a failed run didn't name is

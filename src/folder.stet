@@ -1,4 +1,5 @@
-// The files in the current folder.
+// The files in the current folder. Only `io.exists` says that one is absent, since reading a broken
+// link fails with `:missing` too.
 import io
 import ./agreements { Book }
 import ./agreements_file
@@ -43,8 +44,8 @@ pub fn load_history() -> History {
 // A document may have no file, since a run can be cut off before it has written them all.
 fn check_matches_file(document: Document) {
   name = file_name(document)
-  contents = io.read("issued/{name}") catch io.Error { reason: :missing, .. } { return }
-  if contents != render.document(document).bytes {
+  if not io.exists("issued/{name}") { return }
+  if io.read("issued/{name}") != render.document(document).bytes {
     fail Problem {
       message: "issued/{name} doesn't match history.json, so restore whichever has been changed",
     }
@@ -52,8 +53,8 @@ fn check_matches_file(document: Document) {
 }
 
 fn read_history() -> History {
-  bytes = io.read("history.json") catch io.Error { reason: :missing, .. } { return History.new() }
-  history_file.decode(bytes)
+  if not io.exists("history.json") { return History.new() }
+  history_file.decode(io.read("history.json"))
 }
 
 fn is_unrecorded(name: Str, history: History) -> Bool {
@@ -69,7 +70,7 @@ pub fn save_history(history: History) { io.save("history.json", history_file.enc
 pub fn file_name(document: Document) -> Text { "{document.label()}.txt" }
 
 fn names_in_issued() -> List<Text> {
-  io.list_names("issued") catch io.Error { reason: :missing, .. } { [] }
+  if io.exists("issued") { io.list_names("issued") } else { [] }
 }
 
 // Returns the names of those of the documents' files that aren't in issued/.
