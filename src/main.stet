@@ -69,7 +69,19 @@ claim never uses files except [
   folder.write_missing_documents,
 ]
 
+spec fn was_asked_to_issue() -> Bool {
+  last cli.read<Options>(_, _, _, _, _) returned options and options.command is :issue(_)
+}
+
+// Those three are the only ways to write, and only the command `issue` leads to them.
+claim before folder.lock { was_asked_to_issue() }
+claim before folder.save_history(_) { was_asked_to_issue() }
+claim before folder.write_missing_documents(_) { was_asked_to_issue() }
+
 fn main() -> u8 {
+  // So what `issue` claims of its success holds whenever that command exits with 0.
+  claim if result == 0 { not was_asked_to_issue() or issue returned _ }
+
   options = cli.read<Options>("invoices") catch e { return cli.report(e) }
   run(options) catch e {
     message = match e {
