@@ -53,12 +53,24 @@ pub spec fn is_up_to_date(documents: [Document], agreements: [Agreement], today:
   }
 }
 
+// It has the run's date and the firm's currency, and goes from the firm to the customer it bills.
+pub spec fn has_right_heading(document: Document, book: Book, today: Date) -> Bool {
+  document.date == today
+    and document.currency == book.currency
+    and document.firm == book.firm
+    and if book.customers.get(document.customer) is some(party) { document.recipient == party }
+}
+
 // Adds to the history what has to be issued for it to match the agreements.
 pub fn catch_up(edit history: History, book: Book, today: InputDate) {
   claim (old history.documents).is_prefix_of(history.documents)
   claim if succeeds { is_up_to_date(history.documents, book.agreements, today) }
   claim if is_up_to_date(old history.documents, book.agreements, today) {
     succeeds and history.documents == old history.documents
+  }
+
+  claim every at in (old history.documents.size)..history.documents.size {
+    has_right_heading(history.documents[at], book, today)
   }
 
   charges = pricing.charges_through(book.agreements, today)
@@ -94,6 +106,10 @@ fn settle(edit history: History, charges: [Charge], book: Book, today: Date) {
     succeeds and history.documents == old history.documents
   }
 
+  claim every at in (old history.documents.size)..history.documents.size {
+    has_right_heading(history.documents[at], book, today)
+  }
+
   differences = find_differences(charges, history.documents)
   subjects = differences.map(difference => copy difference.subject)
   reasons = explain.reasons_for(subjects, charges, history.documents)
@@ -126,6 +142,14 @@ pub proof fn credits_never_exceed_invoices(charges: [Charge], documents: [Docume
   claim billed(documents, scope) >= 0
 }
 
+// The other claims add up lines, but what a customer pays is the total.
+pub proof fn total_is_what_is_billed(document: Document) {
+  claim if document.total() returns total {
+    billed_by(document, document.lines, :customer(document.customer))
+      == if document.kind is :invoice { total.units } else { -total.units }
+  }
+}
+
 fn next_document(
   history: History,
   customer: Str,
@@ -148,6 +172,8 @@ fn next_document(
       billed_by(result, result.lines, scope) == owed(differences, scope)
     }
   }
+
+  claim if succeeds { has_right_heading(result, book, today) }
 
   var document = Document {
     kind,

@@ -48,6 +48,15 @@ claim before folder.save_history(now) {
     and not billing.is_up_to_date(was.documents, book.agreements, today)
 }
 
+claim before folder.save_history(now) {
+  last folder.load_agreements returned book
+    and last folder.load_history returned was
+    and last work_out(today) returned _
+    and every at in was.documents.size..now.documents.size {
+      billing.has_right_heading(now.documents[at], book, today)
+    }
+}
+
 // The run's date is the one on the command line, or else the machine's.
 claim before work_out(today) {
   last cli.read<Options>(_, _, _, _, _) returned options
