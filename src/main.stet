@@ -63,6 +63,24 @@ claim before work_out(today) {
     and (options.today == today or (options.today is none and local_date returned today))
 }
 
+// Nothing is issued for a date that hasn't come, or that's before the latest document's.
+claim before folder.save_history(_) {
+  last work_out(today) returned _
+    and last local_date returned real_date
+    and last folder.load_history returned was
+    and today <= real_date
+    and if was.documents.last() is some(latest) { latest.date <= today }
+}
+
+// An agreement that's missing from the file is only credited on request.
+claim before folder.save_history(now) {
+  last cli.read<Options>(_, _, _, _, _) returned options
+    and last folder.load_agreements returned book
+    and last folder.load_history returned was
+    and (options.command == :issue(IssueOptions { credit_removed: true })
+      or safeguards.is_all_agreed(now.documents[was.documents.size..], book))
+}
+
 // A document only gets a file once it's in the saved history.
 claim before folder.write_missing_documents(filed) {
   (last folder.save_history(saved) returned _ and saved.documents == filed.documents)

@@ -34,12 +34,34 @@ pub fn check_follows(history: History, book: Book, today: Date) {
   }
 }
 
+spec fn is_agreed(customer: Str, id: Str, book: Book) -> Bool {
+  any agreement in book.agreements { agreement.customer == customer and agreement.id == id }
+}
+
+// Each line of these documents is for an agreement that's in the file.
+pub spec fn is_all_agreed(documents: [Document], book: Book) -> Bool {
+  every document in documents {
+    every line in document.lines { is_agreed(document.customer, line.agreement, book) }
+  }
+}
+
 // Returns "CUSTOMER/AGREEMENT" for each agreement that's on a draft but no longer in the file.
 pub fn removed_agreements(drafts: [Document], book: Book) -> List<Text> {
+  claim result.is_empty() == is_all_agreed(drafts, book)
+
   current = Set.of(book.agreements.map(each => (copy each.customer, copy each.id)))
+  prove every key: (Text, Text) { current.has(key) == is_agreed(key.0, key.1, book) }
+
   var removed = Set<Text>()
-  for draft in drafts {
-    for line in draft.lines {
+  for at, draft in drafts {
+    invariant removed.is_empty() == is_all_agreed(drafts[..at], book)
+
+    for done, line in draft.lines {
+      invariant removed.is_empty()
+        == (is_all_agreed(drafts[..at], book) and every earlier in draft.lines[..done] {
+          is_agreed(draft.customer, earlier.agreement, book)
+        })
+
       if not current.has((draft.customer, line.agreement)) {
         removed.add("{draft.customer}/{line.agreement}")
       }
