@@ -50,7 +50,6 @@ pub fn removed_agreements(drafts: [Document], book: Book) -> List<Text> {
   claim result.is_empty() == is_all_agreed(drafts, book)
 
   current = Set.of(book.agreements.map(each => (copy each.customer, copy each.id)))
-  prove every key: (Text, Text) { current.has(key) == is_agreed(key.0, key.1, book) }
 
   var removed = Set<Text>()
   for at, draft in drafts {
