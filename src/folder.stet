@@ -83,6 +83,7 @@ pub fn missing_files(documents: [Document]) -> List<Text> {
 // off. It never replaces a file.
 pub fn write_missing_documents(history: History) {
   claim never uses files except [files.read, io.sync_parent, io.save_new]
+  claim before io.save_new(_, _, _) { io.sync_parent returned _ }
 
   missing = Set.of(missing_files(history.documents))
   if missing.is_empty() { return }

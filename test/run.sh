@@ -2,6 +2,10 @@
 # Tries the built program, $PROGRAM, on real files and the real clock. It runs in an empty folder.
 set -eu
 
+# A run in the wrong folder leaves nothing there.
+"$PROGRAM" issue 2>&1 | grep -q 'agreements.txt: no such file or folder'
+test ! -e issued
+
 cat > agreements.txt <<END
 firm Northwind
 currency EUR
