@@ -14,6 +14,20 @@ SPEC.md leaves these open. Each has the answer that the program uses today.
 - **Should a document's file that someone has edited stop the billing?** Yes, even for a note such
   as "Paid". An issued document never changes, and the difference may be the only sign that the
   history is wrong.
+- **Should a backdated `cancel` override the lines that are dated after it?** No. The run stops
+  until they're deleted, since the cancellation's date may be the slip.
+- **Should a very large correction need confirming?** No, only a preview shows it. A start that's
+  mistyped as 2007 invoices twenty years, and a new agreement that takes a deleted one's id credits
+  all of the old one's periods, without `--credit-removed`.
+- **Is a `#` between spaces a comment even in a name or an address?** Yes, so `address Suite # 4` is
+  printed as "Suite", with no warning. The alternative is to allow comments only on their own lines.
+- **Should a history with no checksum be trusted?** Yes, since an earlier version saved none. So a
+  changed amount in one is billed again if that document's file is missing too.
+- **Should a first run have to be asked for?** No. If the history and the files in `issued/` are all
+  lost, billing starts over from number 1. If they're all put back to an old backup, the later
+  numbers are used again, which only a record outside the folder could show.
+- **May several machines share the folder?** Only if they take turns. On a network drive, the lock
+  may not keep out a run on another machine.
 - **Tax, payments and several currencies** aren't mentioned, so there are none.
 
 ## Rules that must always hold
@@ -47,6 +61,7 @@ SPEC.md leaves these open. Each has the answer that the program uses today.
   Damage includes a wrong checksum, but not other spacing or line endings, or having no checksum.
 - Both commands refuse to go on if a document's file differs from its record by even a byte. So an
   issued document's layout can't change. Files in `issued/` that aren't named like one are ignored.
+  A name needn't have six digits to count, so `INV-2026.txt` is taken for invoice 2026.
 - Both commands stop if `history.json`, `issued/` or a document's file is there but can't be read,
   as with a link that leads nowhere.
 - `issue` writes again any document whose file is missing from `issued/`, and says so. So copy the

@@ -62,7 +62,8 @@ Total credited                                                 EUR 74.34
 `history.json` is the record of what's been issued. Back it up, and don't edit it or the files in
 `issued/`, since both commands stop if those disagree. If you know that it's a document's file that
 was changed, delete that file, and `issue` writes it again. The exit code is 0 if all went well, 1
-if the run was refused or failed, and 2 for a wrong command line.
+if the run was refused or failed, and 2 for a wrong command line. A run that failed may still have
+issued its documents, so run it again, and send those that either run names.
 
 ## The agreements
 | Line | Meaning |
@@ -96,6 +97,10 @@ Proved, for every input:
 - If the history that was loaded is already right, it isn't saved again.
 - A history that's saved begins with all the documents that were loaded, unchanged. Invoices and
   credit notes are each numbered 1, 2, 3 and so on.
+- Each new document has the run's date, the firm's name, address and currency, and the name and
+  address of its customer, if they're still in the file. Its total is the sum of its lines.
+- Nothing is issued for a date after the machine's or before the latest document's. An agreement
+  that's missing from the file is only credited with `--credit-removed`.
 - If the JSON that's made from a history is accepted again, it gives the same documents.
 - If an agreement's dated lines are accepted, each day has the plan, pause or cancellation that they
   give it, in whatever order they were written. Without `renewing`, its start is its billing day.
@@ -112,6 +117,7 @@ The proofs stop at text and at the disk. They begin with each line of the agreem
 and end with documents that haven't been laid out yet. So these are only tested:
 - Reading the agreements' lines, accepting the right ones and refusing the rest, such as an id
   that's used twice.
+- That a quarter is three months and a year twelve. The proofs take that from the code's own table.
 - The text of the documents. Generated edits and runs compare each printed line's period and amount
   with a day-by-day model. They also check each explanation: its days make up the period at the
   model's prices, it names just the earlier documents for that period, and its cost, less those, is
@@ -120,8 +126,9 @@ and end with documents that haven't been laid out yet. So these are only tested:
   one credit note.
 - That a saved history reaches the disk and is accepted again, and so that a rerun issues nothing.
 - That a kill, a power cut, a failing disk or a second run at once loses and repeats nothing.
-- The machine's local date, the refusals in NOTES.md, and a run of 2,000 customers with ten years to
-  catch up on.
+- That each document is named in some run's output, even if runs fail or are cut off.
+- The machine's local date, the other refusals in NOTES.md, and a run of 2,000 customers with ten
+  years to catch up on.
 
 Checked on each run:
 - `history.json` matches its checksum, and its numbers are in sequence.
