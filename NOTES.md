@@ -3,32 +3,11 @@
 ## Open questions
 SPEC.md leaves these open. Each has the answer that the program uses today.
 
-- **Is a period billed in advance or in arrears?** In advance. It comes due on its first day, and
-  changes already entered for later in that period count at once.
-- **Is the date of a cancellation or a pause charged?** No. Every date in the agreements is the
-  first day on which its line applies.
-- **Should deleting an agreement from the file refund it?** By the spec's equation it does, in full.
-  But a deletion is as likely to be a slip or a tidy-up, and a credit note can't be taken back, so
-  the run asks to be told that it's meant.
-- **Does a pause move the billing day?** No. Paused days are free, and the periods stay put.
-- **Should a document's file that someone has edited stop the billing?** Yes, even for a note such
-  as "Paid". An issued document never changes, and the difference may be the only sign that the
-  history is wrong.
-- **Should a backdated `cancel` override the lines that are dated after it?** No. The run stops
-  until they're deleted, since the cancellation's date may be the slip.
 - **Should a very large correction need confirming?** No, only a preview shows it. A start that's
   mistyped as 2007 invoices twenty years, and a new agreement that takes a deleted one's id credits
   all of the old one's periods, without `--credit-removed`.
 - **Is a `#` between spaces a comment even in a name or an address?** Yes, so `address Suite # 4` is
   printed as "Suite", with no warning. The alternative is to allow comments only on their own lines.
-- **Should a history with no checksum be trusted?** Yes, since an earlier version saved none. So a
-  changed amount in one is billed again if that document's file is missing too.
-- **Should a first run have to be asked for?** No. If the history and the files in `issued/` are all
-  lost, billing starts over from number 1. If they're all put back to an old backup, the later
-  numbers are used again, which only a record outside the folder could show.
-- **May several machines share the folder?** Only if they take turns. On a network drive, the lock
-  may not keep out a run on another machine.
-- **Tax, payments and several currencies** aren't mentioned, so there are none.
 
 ## Rules that must always hold
 1. After a run, my invoices minus my credit notes equal what my agreements now say, to the cent.
@@ -42,6 +21,12 @@ SPEC.md leaves these open. Each has the answer that the program uses today.
 7. A preview changes nothing, and shows just what a run would issue.
 
 ## Other rules
+- A period is billed in advance, and changes already entered for later in that period count at once.
+- The date of a cancellation or a pause isn't charged. A pause doesn't move the billing day.
+- Deleting an agreement from the file refunds it in full, but only with `--credit-removed`.
+- A backdated `cancel` doesn't override the lines that are dated after it. The run stops until
+  they're deleted, since the cancellation's date may be the slip.
+- There's no tax, no record of payments, and only one currency.
 - A run gives each customer at most one invoice and one credit note, with a line for each period.
   The two are never netted against each other.
 - A period that costs nothing, or whose cost hasn't changed, gets no line. So a new name, address or
@@ -58,14 +43,21 @@ SPEC.md leaves these open. Each has the answer that the program uses today.
 - `issue` refuses a date after the machine's own. Both commands refuse a date before the latest
   document's, and a currency other than that document's.
 - Both commands refuse a damaged history, or one that lacks a document whose file is in `issued/`.
-  Damage includes a wrong checksum, but not other spacing or line endings, or having no checksum.
-- Both commands refuse to go on if a document's file differs from its record by even a byte. So an
-  issued document's layout can't change. Files in `issued/` that aren't named like one are ignored.
-  A name needn't have six digits to count, so `INV-2026.txt` is taken for invoice 2026.
+  Damage includes a wrong checksum, but not other spacing or line endings.
+- A history with no checksum is trusted, since an earlier version saved none. So a changed amount in
+  one is billed again if that document's file is missing too.
+- A first run needn't be asked for. If the history and the files in `issued/` are all lost, billing
+  starts over from number 1. If they're all put back to an old backup, the later numbers are used
+  again.
+- Both commands refuse to go on if a document's file differs from its record by even a byte, as with
+  a note such as "Paid". So an issued document's layout can't change.
+- Files in `issued/` that aren't named like a document are ignored. A name needn't have six digits
+  to count, so `INV-2026.txt` is taken for invoice 2026.
 - Both commands stop if `history.json`, `issued/` or a document's file is there but can't be read,
   as with a link that leads nowhere.
 - `issue` writes again any document whose file is missing from `issued/`, and says so. So copy the
   files out to send them, and don't move them.
 - `issue` names each document before it writes its file. So one that a failed run didn't name is
   named by the next, as missing. If it can't print the names, it stops before writing those files.
-- A second `issue` waits for the first to finish.
+- A second `issue` waits for the first to finish. Machines that share the folder have to take turns,
+  since on a network drive the lock may not keep out a run on another machine.
