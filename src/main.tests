@@ -364,3 +364,43 @@ test "what's there but can't be read is never taken to be absent" with scenarios
     expect result.stderr.replace("/:", ":").starts_with("invoices: {name}: ")
   })
 }
+
+test "a # that would cut a name or an address short stops the run" with scenarios {
+  with_tool(() => {
+    (lines, number) = each(("Shop # 4 Ltd", 6), ("Acme Ltd\naddress Suite # 4, High St", 7))
+    write_file("agreements.txt", agreements.replace("Acme Ltd", lines))
+    expect run_command("{each("issue", "preview")} --today 2020-04-01") == refused(
+      "agreements.txt:{number}: a lone # can't be in a name or an address, "
+        + "so write `#4` with no space, or put the comment on a line of its own"
+    )
+    expect read_file("history.json") is none
+  })
+}
+
+test "a #4 is printed, and a comment elsewhere isn't" with scenarios {
+  with_tool(() => {
+    write_file(
+      "agreements.txt",
+      """
+        firm Northwind
+        currency EUR # euros
+        # pays late
+        customer a Shop #4 Ltd
+          address Suite #4, High St
+          agreement web monthly # by phone
+            2026-01-05 start Basic at 30.00 # list price
+        """,
+    )
+    expect run_command("issue --today 2026-01-06") == CommandResult {
+      stdout: """
+        INV-000001  Shop #4 Ltd                                            30.00
+        Issued 1 invoice for EUR 30.00. The files are in issued/.
+
+        """,
+    }
+
+    invoice = contents("issued/INV-000001.txt")
+    expect invoice.contains("To:   Shop #4 Ltd\n      Suite #4, High St\n")
+    expect not ["euros", "late", "phone", "list"].any(word => invoice.contains(word))
+  })
+}
