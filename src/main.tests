@@ -404,3 +404,57 @@ test "a #4 is printed, and a comment elsewhere isn't" with scenarios {
     expect not ["euros", "late", "phone", "list"].any(word => invoice.contains(word))
   })
 }
+
+table Piece   | spelling: Str | is_space: Bool {
+  letters     | "Shop"        | false
+  digit       | "4"           | false
+  hash        | "#"           | false
+  punctuation | ",;/\"'\\"    | false
+  wide        | "Café東京"    | false
+  long        | "Llanfairpwllgwyngyllgogerychwyrndrobwllllantysiliogogogoch" | false
+  space       | " "           | true
+  tab         | "\t"          | true
+  no_break    | "\u{a0}"      | true
+}
+
+type Pieces = List<Piece> where it.size <= 8
+
+test "any name or address is printed whole, or else its line is refused" (
+  left: Pieces,
+  right: Pieces,
+) with scenarios {
+  set_time_limit(120s)
+  pieces = left + [Piece.hash] + right
+  spaced = pieces.map(piece => if piece.is_space { " " } else { piece.spelling }).join("")
+  words = spaced.words().list()
+  for at in 0..4 {
+    var written: List<Text> = ["Firm", "Here", "Customer", "There"]
+    var shown = copy written
+    written[at] = pieces.map(piece => piece.spelling).join("")
+    shown[at] = words.join(" ")
+    with_tool(() => {
+      write_file(
+        "agreements.txt",
+        """
+          firm {written[0]}
+          address {written[1]}
+          customer a {written[2]}
+          address {written[3]}
+          currency EUR
+          agreement web monthly
+          2020-04-01 start Basic at 30
+          """,
+      )
+      result = run_command("issue --today 2020-04-01")
+      if read_file("issued/INV-000001.txt") is some(invoice) {
+        expect invoice.split_text("\n\n")[1]
+          == "From: {shown[0]}\n      {shown[1]}\nTo:   {shown[2]}\n      {shown[3]}\nRef:  a"
+      } else {
+        expect result.stderr.starts_with("invoices: agreements.txt:{at + 1}: ")
+      }
+
+      // What follows a lone # may be private, and nothing else is a reason to refuse.
+      expect result.exit_code == if words.has("#") { 1 } else { 0 }
+    })
+  }
+}
