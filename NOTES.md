@@ -6,8 +6,6 @@ SPEC.md leaves these open. Each has the answer that the program uses today.
 - **Should a very large correction need confirming?** No, only a preview shows it. A start that's
   mistyped as 2007 invoices twenty years, and a new agreement that takes a deleted one's id credits
   all of the old one's periods, without `--credit-removed`.
-- **Is a `#` between spaces a comment even in a name or an address?** Yes, so `address Suite # 4` is
-  printed as "Suite", with no warning. The alternative is to allow comments only on their own lines.
 
 ## Rules that must always hold
 1. After a run, my invoices minus my credit notes equal what my agreements now say, to the cent.
@@ -19,6 +17,7 @@ SPEC.md leaves these open. Each has the answer that the program uses today.
    cancelled. A whole period at one price costs exactly that price.
 6. No number is used twice or skipped.
 7. A preview changes nothing, and shows just what a run would issue.
+8. A name or an address is printed whole, or the run is refused.
 
 ## Other rules
 - A period is billed in advance, and changes already entered for later in that period count at once.

@@ -82,6 +82,9 @@ issued its documents, so run it again, and send those that either run names.
 - A date is the first day on which its line applies, so `2026-04-01 cancel` makes March 31 the last
   day that's charged. Dated lines may be in any order.
 - Indentation means nothing. A `#` begins a comment at the start of a line, or between spaces.
+- A `firm`, `customer` or `address` line can't have a comment, and a lone `#` on one stops both
+  commands. Write `Suite #4`, or put the comment on a line of its own. A `#` that touches a word is
+  printed with the rest of the line, so `#late payer` would be too.
 - Periods are billed in advance. One costs the average of its days' prices, to the nearest cent.
 - The file describes the past too. Editing an old price corrects every period billed at it, so for a
   price rise, add a `change`. To go from monthly to yearly, cancel and start a new agreement.

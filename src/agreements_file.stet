@@ -51,26 +51,27 @@ pub fn parse(text: Str) -> Book {
 
 fn Parser.mistake(self, message: Str) -> Mistake { Mistake { line: @line, message } }
 
-// A # inside a line only begins a comment if it stands alone, so that "Suite #4" is an address.
-fn words_before_comment(line: Str) -> List<Str> {
-  var words = List<Str>()
-  for word in unicode.words(line) {
-    if word == "#" or (words.is_empty() and word.starts_with("#")) { break }
-    words.push(word)
-  }
-
-  words
-}
-
 fn Parser.read_line(edit self, line: Str) {
   // A comment is checked too, since a lone carriage return in it would hide the lines after it.
   for char in line.chars {
     if char != '\t' and char.is_unsafe_to_print() { fail @mistake("it has a control character") }
   }
 
-  words = words_before_comment(line)
+  words = unicode.words(line)
   keyword = words.first() else return
-  rest = words[1..]
+  if keyword.starts_with("#") { return }
+
+  // A # inside a line only begins a comment if it stands alone, so that "Suite #4" is an address.
+  // What follows it in "Suite # 4" may be part of the address, or a remark that mustn't be printed.
+  comment = words.find("#")
+  if comment is not none and keyword is "firm" | "customer" | "address" {
+    fail @mistake(
+      "a lone # can't be in a name or an address, "
+        + "so write `#4` with no space, or put the comment on a line of its own"
+    )
+  }
+
+  rest = words[1..(comment else words.size)]
   match keyword {
     "firm" => @read_firm(rest)
     "currency" => @read_currency(rest)

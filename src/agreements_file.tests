@@ -8,10 +8,11 @@ const sample = """
     address 1 Quay Street
   currency EUR
 
-  customer acme Acme   Ltd  # since 2026
+  customer acme Acme   Ltd
+    #since 2026
     address Suite #4
     address Leeds
-    agreement web quarterly renewing 2026-01-01
+    agreement web quarterly renewing 2026-01-01  # calendar quarters
       2026-02-10 start Support at home at 99.5
       2026-05-01 cancel
   """
@@ -105,6 +106,25 @@ test "a line that's wrong, repeated or out of place is refused" {
   expect mistake_in("currency US dollars") == "1: expected one word for the currency, such as EUR"
   expect mistake_in("") == "0: it needs a line `firm NAME`"
   expect mistake_in("firm N") == "0: it needs a line such as `currency EUR`"
+}
+
+test "a lone # is refused wherever it is on a line with a name or an address" {
+  keyword = each("firm", "customer", "address")
+  rest = each("#", "# bo Bo", "bo # Bo", "bo Bo #", "bo Bo  # pays late")
+  expect mistake_in("customer acme Acme\n{keyword} {rest}").starts_with("2: a lone # can't be")
+}
+
+test "any other line may end with a comment" {
+  text = heading + """
+    2026-01-01 start Basic at 10
+    2026-02-01 change Pro at 20
+    2026-03-01 pause
+    2026-04-01 resume
+    2026-05-01 cancel
+    # address Suite
+    """
+  line = text.lines()[each(1, 3, 4, 5, 6, 7, 8, 9)]
+  expect parse(text.replace(line, "{line} # address # 4")) == parse(text)
 }
 
 test "a damaged file is read or refused, without a panic" (position: u16, new_byte: u8?) {
