@@ -458,3 +458,39 @@ test "any name or address is printed whole, or else its line is refused" (
     })
   }
 }
+
+fn write_start(date: Str) {
+  write_file(
+    "agreements.txt",
+    "firm Northwind\ncurrency EUR\ncustomer a A Ltd\n  agreement web monthly\n"
+      + "    {date} start Basic at 30.00\n",
+  )
+}
+
+fn old_warning(names: Str) -> Text {
+  "this would invoice or credit periods that ended more than 180 days before the run's date: "
+    + "{names}. Check the agreements, and if they're right, use `issue --allow-old`."
+}
+
+test "a mistyped year doesn't invoice a long past unasked" with scenarios {
+  with_tool(() => {
+    write_start("2025-01-05")
+    expect run_command("issue --today 2026-01-06") == refused(old_warning("a/web from 2025-01-05"))
+    expect read_file("history.json") is none and read_file("issued/INV-000001.txt") is none
+  })
+}
+
+test "an id that's used again doesn't credit a long past unasked" with scenarios {
+  with_tool(() => {
+    write_start("2025-01-05")
+    for day in ["2025-07-06", "2026-01-06"] {
+      expect run_command("issue --today {day}").exit_code == 0
+    }
+
+    saved = contents("history.json")
+    write_start("2026-02-01")
+    expect run_command("issue --today 2026-02-01 {each("", "--credit-removed")}")
+      == refused(old_warning("a/web from 2025-01-05"))
+    expect contents("history.json") == saved
+  })
+}
