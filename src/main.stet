@@ -26,6 +26,7 @@ type Command =
 
 data IssueOptions {
   credit_removed: Bool,  // credit in full any agreement that's no longer in agreements.txt
+  allow_old: Bool,  // invoice or credit periods that ended more than 180 days ago
 }
 
 Options is cli.Cli { today as "--today DATE", command as "COMMAND" }
@@ -77,8 +78,20 @@ claim before folder.save_history(now) {
   last cli.read<Options>(_, _, _, _, _) returned options
     and last folder.load_agreements returned book
     and last folder.load_history returned was
-    and (options.command == :issue(IssueOptions { credit_removed: true })
+    and options.command is :issue(given)
+    and (given.credit_removed
       or safeguards.is_all_agreed(now.documents[was.documents.size..], book))
+}
+
+// An old line for an agreement that's in the file is only issued on request.
+claim before folder.save_history(now) {
+  last cli.read<Options>(_, _, _, _, _) returned options
+    and last folder.load_agreements returned book
+    and last folder.load_history returned was
+    and last work_out(today) returned _
+    and options.command is :issue(given)
+    and (given.allow_old
+      or safeguards.is_all_recent(now.documents[was.documents.size..], book, today))
 }
 
 // A document only gets a file once it's in the saved history.

@@ -56,8 +56,11 @@ type Edit =
 
 type Edits = List<Edit> where it.size <= 4
 
+// The options that a run is given.
+data Consent { credit_removed: Bool = false, allow_old: Bool = false }
+
 // What happens between one run and the next.
-data Step { edits: Edits, days: Wait }
+data Step { edits: Edits, days: Wait, consent: Consent }
 
 const first_day = 18_231
 
@@ -248,12 +251,59 @@ fn previewed(output: Str) -> List<Text> {
   parts[..parts.size - 1].map(part => copy part)
 }
 
-fn run_and_compare(deals: Map<Int, Deal>, today: Int) {
+// Returns the words that a run has to say in place of issuing these, or none if it may go ahead.
+fn objections(drafts: [Printed], deals: Map<Int, Deal>, today: Int, given: Consent) -> Set<Text> {
+  var said = Set<Text>(), earliest = Map<Text, Date>()
+  for document in drafts {
+    for item in document.items {
+      name = "{document.customer}/{item.agreement}"
+      if not deals.any((slot, deal) => name == "{deal.customer.id}/deal{slot}") {
+        if not given.credit_removed { said.extend([name, "--credit-removed"]) }
+      } else if item.last < date_of(today - 180) and not given.allow_old {
+        earliest[name] = min(item.first, earliest.get(name) else item.first)
+      }
+    }
+  }
+
+  for name, first in earliest { said.extend(["{name}@{first}", "--allow-old"]) }
+  said
+}
+
+// Picks out the options and the agreements that a message names, each with any date that it has.
+fn objections_in(message: Str) -> Set<Text> {
+  words = message.replace(" from ", "@").words().map(word => copy word.trim_chars(ascii_set(",.`")))
+  Set.of(words.filter(word => word.contains("/") or word.starts_with("--")))
+}
+
+// Runs `issue` with the options that are given, and if that's refused, again with those it lacked.
+fn issue(drafts: [Printed], deals: Map<Int, Deal>, today: Int, given: Consent) {
+  var command = "issue --today {date_of(today)}"
+  if given.credit_removed { command.add(" --credit-removed") }
+  if given.allow_old { command.add(" --allow-old") }
+
+  history = read_file("history.json")
+  result = run_command(command)
+  expected = objections(drafts, deals, today, given)
+  expect objections_in(result.stderr) == expected
+  expect result.exit_code == if expected.is_empty() { 0 } else { 1 }
+  if expected.is_empty() { return }
+
+  expect result.stdout == "" and read_file("history.json") == history
+  issue(drafts, deals, today, Consent {
+    credit_removed: given.credit_removed or expected.has("--credit-removed"),
+    allow_old: given.allow_old or expected.has("--allow-old"),
+  })
+}
+
+fn run_and_compare(deals: Map<Int, Deal>, today: Int, given: Consent) {
   (old_invoices, old_credit_notes) = (documents("INV"), documents("CRN"))
   write_file("agreements.txt", agreements_text(deals))
   preview = run_command("preview --today {date_of(today)}")
   expect preview.exit_code == 0
-  expect run_command("issue --credit-removed --today {date_of(today)}").exit_code == 0
+  drafts = previewed(preview.stdout).map(text => read_document(text))
+  expect objections_in(preview.stderr) == objections(drafts, deals, today, Consent {})
+
+  issue(drafts, deals, today, given)
   expect run_command("issue --today {date_of(today)}").stdout.starts_with("Nothing to issue")
 
   (invoices, credit_notes) = (documents("INV"), documents("CRN"))
@@ -298,7 +348,7 @@ test "each line of each document matches a day-by-day model" (first: [Deal; 3], 
   scenarios.run(main.main, autostart: false, () => {
     var deals = Map<Int, Deal>(), today = first[0].start.day()
     for slot, deal in first { deals[slot] = deal }
-    run_and_compare(deals, today)
+    run_and_compare(deals, today, Consent {})
     for step in steps {
       for change in step.edits {
         match change {
@@ -311,7 +361,7 @@ test "each line of each document matches a day-by-day model" (first: [Deal; 3], 
       }
 
       today += step.days
-      run_and_compare(deals, today)
+      run_and_compare(deals, today, step.consent)
     }
   })
 }

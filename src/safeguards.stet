@@ -1,7 +1,7 @@
 // Reasons to stop a run that would add up, but is probably a slip. What's issued can't be undone.
 import time { Date }
 import ./agreements { Book }
-import ./history { Document, History }
+import ./history { Document, History, Line }
 import ./problem { Problem }
 
 // A mistyped year would otherwise invoice years in advance.
@@ -73,4 +73,16 @@ pub fn removed_agreements(drafts: [Document], book: Book) -> List<Text> {
 pub fn removal_warning(removed: [Text]) -> Text {
   "agreements.txt no longer has {removed.join(", ")}. To end an agreement, put it back with a "
     + "`cancel` line. To credit all that it was ever billed, use `issue --credit-removed`."
+}
+
+// The period's last day is more than 180 days ago. A removed agreement has its own safeguard.
+spec fn needs_allow_old(customer: Str, line: Line, book: Book, today: Date) -> Bool {
+  last_day = line.period.until.day_number() - 1
+  today.day_number() - last_day > 180 and is_agreed(customer, line.agreement, book)
+}
+
+pub spec fn is_all_recent(documents: [Document], book: Book, today: Date) -> Bool {
+  every document in documents {
+    every line in document.lines { not needs_allow_old(document.customer, line, book, today) }
+  }
 }
