@@ -1,11 +1,7 @@
 # Notes
 
 ## Open questions
-SPEC.md leaves these open. Each has the answer that the program uses today.
-
-- **Should a very large correction need confirming?** No, only a preview shows it. A start that's
-  mistyped as 2007 invoices twenty years, and a new agreement that takes a deleted one's id credits
-  all of the old one's periods, without `--credit-removed`.
+None.
 
 ## Rules that must always hold
 1. After a run, my invoices minus my credit notes equal what my agreements now say, to the cent.
@@ -18,11 +14,16 @@ SPEC.md leaves these open. Each has the answer that the program uses today.
 6. No number is used twice or skipped.
 7. A preview changes nothing, and shows just what a run would issue.
 8. A name or an address is printed whole, or the run is refused.
+9. No run invoices or credits a period that ended more than 180 days before its date, unless it was
+   given the option that allows it.
+10. `--allow-old` and `--credit-removed` only decide whether a run goes ahead, never what it issues.
 
 ## Other rules
 - A period is billed in advance, and changes already entered for later in that period count at once.
 - The date of a cancellation or a pause isn't charged. A pause doesn't move the billing day.
 - Deleting an agreement from the file refunds it in full, but only with `--credit-removed`.
+- A line's age counts from its period's last day, even if the agreement was cancelled before that.
+  The warning gives the period's first day, even if the agreement started after that.
 - A backdated `cancel` doesn't override the lines that are dated after it. The run stops until
   they're deleted, since the cancellation's date may be the slip.
 - There's no tax, no record of payments, and only one currency.

@@ -89,7 +89,13 @@ issued its documents, so run it again, and send those that either run names.
 - The file describes the past too. Editing an old price corrects every period billed at it, so for a
   price rise, add a `change`. To go from monthly to yearly, cancel and start a new agreement.
 - Leave ended agreements in the file. If one that was billed is missing, `issue` stops, and
-  `issue --credit-removed` credits all that it was ever billed.
+  `issue --credit-removed` credits all that it was ever billed, however long ago.
+- A line of a new document is *old* if its period's last day is more than 180 days before the run's
+  date. If an agreement that's in the file would get one, as after a mistyped year or a reused id,
+  `issue` issues nothing for anyone. It names each such agreement, with the first day of its
+  earliest old period. If the agreements are right, `issue --allow-old` goes ahead, for that run.
+- Neither option stands in for the other, or changes what's issued. `preview` needs neither, and
+  gives the same warnings on standard error.
 
 ## What's proved, and what's tested
 Proved, for every input:

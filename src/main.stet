@@ -2,6 +2,7 @@
 import cli
 import io
 import system
+import time { Date }
 import zone
 import ./billing
 import ./calendar { InputDate }
@@ -26,7 +27,7 @@ type Command =
 
 data IssueOptions {
   credit_removed: Bool,  // credit in full any agreement that's no longer in agreements.txt
-  allow_old: Bool,  // invoice or credit periods that ended more than 180 days ago
+  allow_old: Bool,       // invoice or credit periods that ended more than 180 days ago
 }
 
 Options is cli.Cli { today as "--today DATE", command as "COMMAND" }
@@ -155,19 +156,40 @@ fn local_date() -> InputDate {
 }
 
 // The history as it would be after a run. Its first `issued_before` documents are the saved ones.
-data Outcome { history: History, issued_before: Size, removed_agreements: List<Text> }
+data Outcome {
+  history: History,
+  issued_before: Size,
+  removed_agreements: List<Text>,
+  old_periods: Map<(Text, Text), Date>,
+}
 
 fn Outcome.new_documents(self) -> [Document] { @history.documents[@issued_before..] }
 
-// A preview and a real run both decide here, so they can't differ.
+// Says all that would stop a run with these options, or returns none if it may go ahead.
+fn Outcome.warning(self, options: IssueOptions) -> Text? {
+  var warnings = List<Text>()
+  if not @removed_agreements.is_empty() and not options.credit_removed {
+    warnings.push(safeguards.removal_warning(@removed_agreements))
+  }
+
+  if not @old_periods.is_empty() and not options.allow_old {
+    warnings.push(safeguards.age_warning(@old_periods))
+  }
+
+  if warnings.is_empty() { none } else { warnings.join(" Also, ") }
+}
+
+// A preview and a real run both decide here, so they can't differ, whatever the run's options.
 fn work_out(today: InputDate) -> Outcome {
   book = folder.load_agreements()
   var history = folder.load_history()
   safeguards.check_follows(history, book, today)
   issued_before = history.documents.size
   billing.catch_up(edit history, book, today)
-  removed_agreements = safeguards.removed_agreements(history.documents[issued_before..], book)
-  Outcome { history, issued_before, removed_agreements }
+  drafts = history.documents[issued_before..]
+  removed_agreements = safeguards.removed_agreements(drafts, book)
+  old_periods = safeguards.old_periods(drafts, book, today)
+  Outcome { history, issued_before, removed_agreements, old_periods }
 }
 
 fn preview(today: InputDate) {
@@ -175,8 +197,8 @@ fn preview(today: InputDate) {
 
   outcome = work_out(today)
   io.write_stdout(render.preview(outcome.new_documents(), today))
-  if not outcome.removed_agreements.is_empty() {
-    io.print_error("invoices: {safeguards.removal_warning(outcome.removed_agreements)}")
+  if outcome.warning(IssueOptions { credit_removed: false, allow_old: false }) is some(warning) {
+    io.print_error("invoices: {warning}")
   }
 }
 
@@ -191,9 +213,7 @@ fn issue(today: InputDate, options: IssueOptions) {
   safeguards.check_not_future(today, local_date())
   _lock = folder.lock()
   outcome = work_out(today)
-  if not outcome.removed_agreements.is_empty() and not options.credit_removed {
-    fail Problem { message: safeguards.removal_warning(outcome.removed_agreements) }
-  }
+  if outcome.warning(options) is some(message) { fail Problem { message } }
 
   if not outcome.new_documents().is_empty() { folder.save_history(outcome.history) }
   report_and_write_files(outcome) catch e {

@@ -271,7 +271,7 @@ test "without --today, a run has the machine's local date" with scenarios {
   scenarios.run(main, autostart: false, settings: ["TZ={zone_name}"], files: files, () => {
     expect run_command("issue --today {tomorrow}")
       == refused("{tomorrow} hasn't come yet, so it can only be previewed")
-    expect run_command("issue").exit_code == 0
+    expect run_command("issue --allow-old").exit_code == 0
     expect contents("issued/INV-000001.txt").lines()[0].ends_with(today)
     expect run_command("issue --today {today}").stdout == "Nothing to issue through {today}.\n"
   })
@@ -468,7 +468,7 @@ fn write_start(date: Str) {
 }
 
 fn old_warning(names: Str) -> Text {
-  "this would invoice or credit periods that ended more than 180 days before the run's date: "
+  "this run would invoice or credit periods that ended more than 180 days before its date: "
     + "{names}. Check the agreements, and if they're right, use `issue --allow-old`."
 }
 
@@ -477,6 +477,22 @@ test "a mistyped year doesn't invoice a long past unasked" with scenarios {
     write_start("2025-01-05")
     expect run_command("issue --today 2026-01-06") == refused(old_warning("a/web from 2025-01-05"))
     expect read_file("history.json") is none and read_file("issued/INV-000001.txt") is none
+
+    expect run_command("issue --today 2026-01-06 --allow-old") == CommandResult {
+      stdout: """
+        INV-000001  A Ltd                                                 390.00
+        Issued 1 invoice for EUR 390.00. The files are in issued/.
+
+        """,
+    }
+
+    expect run_command("issue --today 2026-01-06")
+      == CommandResult { stdout: "Nothing to issue through 2026-01-06.\n" }
+
+    // The option counted for that run alone.
+    write_start("2026-02-01")
+    expect run_command("issue --today 2026-02-01 --credit-removed")
+      == refused(old_warning("a/web from 2025-01-05"))
   })
 }
 
@@ -492,5 +508,59 @@ test "an id that's used again doesn't credit a long past unasked" with scenarios
     expect run_command("issue --today 2026-02-01 {each("", "--credit-removed")}")
       == refused(old_warning("a/web from 2025-01-05"))
     expect contents("history.json") == saved
+  })
+}
+
+test "a period that ended exactly 180 days ago isn't old" with scenarios {
+  with_tool(() => {
+    write_start("2025-01-01")
+    expect run_command("issue --today 2025-07-31") == refused(old_warning("a/web from 2025-01-01"))
+    expect run_command("issue --today 2025-07-30 {each("", "--allow-old")}") == CommandResult {
+      stdout: """
+        INV-000001  A Ltd                                                 210.00
+        Issued 1 invoice for EUR 210.00. The files are in issued/.
+
+        """,
+    }
+  })
+}
+
+test "a period that's free, or only began long ago, doesn't stop a run" with scenarios {
+  with_tool(() => {
+    write_file("agreements.txt", agreements + "2020-04-01 pause\n2021-04-01 resume\n")
+    expect run_command("issue --today 2021-04-01").stdout.contains("2 invoices for EUR 42.00.")
+  })
+}
+
+test "each agreement is named once, with the earliest of its old periods" with scenarios {
+  with_tool(() => {
+    _ = run_command("issue --today 2020-04-01")
+
+    // April is on Acme's credit note, which comes after its invoice. Bo's first period is partial.
+    edited = agreements.replace("04-01", "06-01").replace("yearly", "yearly renewing 2020-01-01")
+    write_file("agreements.txt", edited)
+    expect run_command("issue --today 2022-01-01")
+      == refused(old_warning("bo/domain from 2020-01-01, acme/web from 2020-04-01"))
+  })
+}
+
+test "neither option stands in for the other, and a run names all that it lacks" with scenarios {
+  with_tool(() => {
+    _ = run_command("issue --today 2020-05-01")
+    saved = contents("history.json")
+    write_file("agreements.txt", agreements.cut_text("customer acme").0)
+    removal = safeguards.removal_warning(["acme/web"])
+    age = old_warning("bo/domain from 2020-05-05")
+
+    preview = run_command("preview")
+    expect preview.exit_code == 0 and preview.stderr == "invoices: {removal} Also, {age}\n"
+    expect run_command("issue") == refused("{removal} Also, {age}")
+    expect run_command("issue --allow-old") == refused(removal)
+    expect run_command("issue --credit-removed") == refused(age)
+    expect contents("history.json") == saved
+
+    expect run_command("issue --allow-old --credit-removed").exit_code == 0
+    expect preview.stdout.split_text("-".repeat(72) + "\n")[..2]
+      == [contents("issued/INV-000002.txt")[..], contents("issued/CRN-000001.txt")[..]]
   })
 }

@@ -4,6 +4,9 @@ import ./agreements { Book }
 import ./history { Document, History, Line }
 import ./problem { Problem }
 
+// A line is old if its period's last day is more than this many days before the run's date.
+const max_age_in_days = 180
+
 // A mistyped year would otherwise invoice years in advance.
 pub fn check_not_future(today: Date, real_date: Date) {
   claim fails == (today > real_date)
@@ -45,11 +48,15 @@ pub spec fn is_all_agreed(documents: [Document], book: Book) -> Bool {
   }
 }
 
+fn agreement_keys(book: Book) -> Set<(Text, Text)> {
+  Set.of(book.agreements.map(each => (copy each.customer, copy each.id)))
+}
+
 // Returns "CUSTOMER/AGREEMENT" for each agreement that's on a draft but no longer in the file.
 pub fn removed_agreements(drafts: [Document], book: Book) -> List<Text> {
   claim result.is_empty() == is_all_agreed(drafts, book)
 
-  current = Set.of(book.agreements.map(each => (copy each.customer, copy each.id)))
+  current = agreement_keys(book)
 
   var removed = Set<Text>()
   for at, draft in drafts {
@@ -85,4 +92,39 @@ pub spec fn is_all_recent(documents: [Document], book: Book, today: Date) -> Boo
   every document in documents {
     every line in document.lines { not needs_allow_old(document.customer, line, book, today) }
   }
+}
+
+// For each agreement that's in the file and has an old line on a draft, returns the first day of
+// the earliest such period. The keys are the customer's id and the agreement's.
+pub fn old_periods(drafts: [Document], book: Book, today: Date) -> Map<(Text, Text), Date> {
+  claim result.is_empty() == is_all_recent(drafts, book, today)
+
+  current = agreement_keys(book)
+
+  var earliest = Map<(Text, Text), Date>()
+  for at, draft in drafts {
+    invariant earliest.is_empty() == is_all_recent(drafts[..at], book, today)
+
+    for done, line in draft.lines {
+      invariant earliest.is_empty()
+        == (is_all_recent(drafts[..at], book, today) and every earlier in draft.lines[..done] {
+          not needs_allow_old(draft.customer, earlier, book, today)
+        })
+
+      age = time.days_between(line.period.until, today) + 1  // `until` is the day after its last.
+      if age > max_age_in_days and current.has((draft.customer, line.agreement)) {
+        edit first = earliest.get_or_insert((draft.customer, line.agreement), line.period.from)
+        first = min(first, line.period.from)
+      }
+    }
+  }
+
+  earliest
+}
+
+pub fn age_warning(earliest: Map<(Text, Text), Date>) -> Text {
+  names = earliest.map(((customer, id), first) => "{customer}/{id} from {first}")
+  "this run would invoice or credit periods that ended more than {max_age_in_days} days before "
+    + "its date: {names.join(", ")}. Check the agreements, and if they're right, use "
+    + "`issue --allow-old`."
 }

@@ -16,9 +16,11 @@ def write_agreements(last_line):
             file.write(f"2010-01-31 start Basic at 999999999.99\n{last_line}\n")
 
 
-def run(*arguments):
+def run(*arguments, exit_code=0):
     command = [os.environ["PROGRAM"], *arguments, "--today", "2020-01-30"]
-    return subprocess.run(command, check=True, capture_output=True, text=True).stdout
+    result = subprocess.run(command, capture_output=True, text=True)
+    assert result.returncode == exit_code, result.stderr
+    return result.stdout if exit_code == 0 else result.stderr
 
 
 def total(periods):
@@ -27,10 +29,13 @@ def total(periods):
 
 write_agreements("")
 assert f"Would issue 2,000 invoices for EUR {total(120)}." in run("preview")
-assert f"Issued 2,000 invoices for EUR {total(120)}." in run("issue")
+refusal = run("issue", exit_code=1)
+assert all(f" c{number}/web from 2010-01-31" in refusal for number in range(CUSTOMERS))
+assert "--allow-old" in refusal
+assert f"Issued 2,000 invoices for EUR {total(120)}." in run("issue", "--allow-old")
 
 write_agreements("2019-01-31 cancel")
-assert f"Issued 2,000 credit notes for EUR {total(12)}." in run("issue")
+assert f"Issued 2,000 credit notes for EUR {total(12)}." in run("issue", "--allow-old")
 assert run("issue") == "Nothing to issue through 2020-01-30.\n"
 
 with open("history.json") as file:

@@ -20,7 +20,7 @@ grep -q 'web, 2020-03-31 to 2020-04-29' preview
 grep -q 'Would issue 1 invoice for EUR 93.00' preview
 
 # Several runs at once issue one invoice between them.
-for run in 1 2 3 4; do "$PROGRAM" issue > "run$run" & done
+for run in 1 2 3 4; do "$PROGRAM" issue --allow-old > "run$run" & done
 wait
 test "$(cat run? | grep -c '^Issued 1 invoice')" = 1
 test "$(cat run? | grep -c '^Nothing to issue')" = 3
