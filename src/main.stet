@@ -95,6 +95,24 @@ claim before folder.save_history(now) {
       or safeguards.is_all_recent(now.documents[was.documents.size..], book, today))
 }
 
+// The harm to rule out: a document, issued with neither option, that reaches far back from its
+// date.
+claim before folder.save_history(now) {
+  last cli.read<Options>(_, _, _, _, _) returned options
+    and last folder.load_history returned was
+    and options.command is :issue(given)
+    and (given.allow_old
+      or given.credit_removed
+      or every document in now.documents[was.documents.size..] {
+        every line in document.lines { time.days_between(line.period.until, document.date) < 180 }
+      })
+}
+
+// What's saved is just what was worked out, which is done without the options.
+claim before folder.save_history(now) {
+  last work_out(_) returned outcome and now.documents == outcome.history.documents
+}
+
 // A document only gets a file once it's in the saved history.
 claim before folder.write_missing_documents(filed) {
   (last folder.save_history(saved) returned _ and saved.documents == filed.documents)
@@ -181,6 +199,8 @@ fn Outcome.warning(self, options: IssueOptions) -> Text? {
 
 // A preview and a real run both decide here, so they can't differ, whatever the run's options.
 fn work_out(today: InputDate) -> Outcome {
+  claim never uses Env
+
   book = folder.load_agreements()
   var history = folder.load_history()
   safeguards.check_follows(history, book, today)
