@@ -109,7 +109,8 @@ Proved, for every input:
 - Each new document has the run's date, the firm's name, address and currency, and the name and
   address of its customer, if they're still in the file. Its total is the sum of its lines.
 - Nothing is issued for a date after the machine's or before the latest document's. An agreement
-  that's missing from the file is only credited with `--credit-removed`.
+  that's missing from the file is only credited with `--credit-removed`. Any other only gets an old
+  line with `--allow-old`. The documents that are saved are worked out without those options.
 - If the JSON that's made from a history is accepted again, it gives the same documents.
 - If an agreement's dated lines are accepted, each day has the plan, pause or cancellation that they
   give it, in whatever order they were written. Without `renewing`, its start is its billing day.
@@ -126,6 +127,8 @@ The proofs stop at text and at the disk. They begin with each line of the agreem
 and end with documents that haven't been laid out yet. So these are only tested:
 - Reading the agreements' lines, accepting the right ones and refusing the rest, such as an id
   that's used twice.
+- That a name or an address is printed whole, or else its line is refused.
+- That a run goes ahead if it has the options that it needs, and what the warnings name.
 - That a quarter is three months and a year twelve. The proofs take that from the code's own table.
 - The text of the documents. Generated edits and runs compare each printed line's period and amount
   with a day-by-day model. They also check each explanation: its days make up the period at the
