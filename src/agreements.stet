@@ -25,7 +25,23 @@ pub spec fn status_on(changes: [Change], day: Int) -> Status {
 pub type Timeline = List<Change>
   where it.size > 0 and every i in 1..it.size { it[i - 1].date <= it[i].date }
 
-pub data Agreement { customer: Text, id: Text, schedule: Schedule, changes: Timeline }
+pub type Thousandths = Decimal(3)
+pub type Percent = Thousandths where 0 <= it <= 100
+
+// The percentage applies from `date` until the tax's next change.
+pub data RateChange { date: InputDate, percent: Percent }
+
+// The changes are in any order.
+pub data Tax { name: Text, changes: List<RateChange> = [] }
+
+// `tax` is none if the firm has no taxes.
+pub data Agreement {
+  customer: Text,
+  id: Text,
+  schedule: Schedule,
+  changes: Timeline,
+  tax: Tax? = none,
+}
 
 // The firm or a customer, as a document shows it.
 pub data Party { name: Text, address: List<Text> = [] }

@@ -3,7 +3,8 @@
 import time { Date }
 import unicode
 import ./agreements {
-  Agreement, Book, Change, Money, Party, Plan, Price, Status, max_price, status_on,
+  Agreement, Book, Change, Money, Party, Percent, Plan, Price, RateChange, Status, Tax, Thousandths,
+  max_price, status_on,
 }
 import ./calendar { Frequency, InputDate, Schedule }
 
@@ -23,8 +24,13 @@ data Draft {
   events: List<Event> = [],
 }
 
-// The heading that the current line is under. Indentation means nothing.
-type Section = top | firm | customer(Text) | agreement(Text)
+data TaxDraft { line: Int, tax: Tax }
+
+// A `taxed` line. Its tax may be defined further down, so the name is looked up at the end.
+data Taxed { line: Int, name: Text }
+
+// The heading that a line is under. Indentation means nothing.
+type Section = top | firm | customer(Text) | agreement(customer: Text, id: Text) | tax(Text)
 
 type Parser {
   line: Int = 0,
@@ -34,6 +40,8 @@ type Parser {
   customers: Map<Text, Party> = Map(),
   agreement_ids: Set<(Text, Text)> = Set(),
   drafts: List<Draft> = [],
+  taxes: Map<Text, TaxDraft> = Map(),
+  taxed: Map<Section, Taxed> = Map(),
 }
 
 pub fn parse(text: Str) -> Book {
@@ -46,7 +54,9 @@ pub fn parse(text: Str) -> Book {
   firm = parser.firm else fail Mistake { line: none, message: "it needs a line `firm NAME`" }
   currency = parser.currency
     else fail Mistake { line: none, message: "it needs a line such as `currency EUR`" }
-  Book { firm, currency, customers: parser.customers, agreements: parser.drafts.map(finish) }
+  parser.check_taxes()
+  finished = parser.drafts.map(draft => finish(draft, parser.tax_for(draft)))
+  Book { firm, currency, customers: parser.customers, agreements: finished }
 }
 
 fn Parser.mistake(self, message: Str) -> Mistake { Mistake { line: @line, message } }
@@ -78,8 +88,11 @@ fn Parser.read_line(edit self, line: Str) {
     "customer" => @read_customer(rest)
     "address" => @read_address(rest)
     "agreement" => @read_agreement(rest)
-    _ if keyword[0].is_digit() => @read_event(keyword, rest)
-    else => fail @mistake("expected firm, currency, customer, address, agreement or a date")
+    "tax" => @read_tax(rest)
+    "taxed" => @read_taxed(rest)
+    _ if keyword[0].is_digit() => @read_dated_line(@read_date(keyword), rest)
+    else =>
+      fail @mistake("expected firm, currency, customer, address, agreement, tax, taxed or a date")
   }
 }
 
@@ -111,14 +124,15 @@ fn Parser.read_address(edit self, words: [Str]) {
       firm.address.push(words.join(" "))
     }
     :customer(id) => @customers[id].address.push(words.join(" "))
-    :top | :agreement(_) => fail @mistake("an address goes right under the firm or a customer")
+    :top | :agreement(_, _) | :tax(_) =>
+      fail @mistake("an address goes right under the firm or a customer")
   }
 }
 
 fn Parser.read_agreement(edit self, words: [Str]) {
   customer = match @section {
-    :customer(id) | :agreement(id) => copy id
-    :top | :firm => fail @mistake("an agreement goes under a customer")
+    :customer(id) | :agreement(id, _) => copy id
+    :top | :firm | :tax(_) => fail @mistake("an agreement goes under a customer")
   }
 
   renewal: InputDate? = match words {
@@ -135,12 +149,50 @@ fn Parser.read_agreement(edit self, words: [Str]) {
   }
 
   @drafts.push(Draft { line: @line, customer, id, frequency, renewal })
-  @section = :agreement(customer)
+  @section = :agreement(customer, id)
 }
 
-fn Parser.read_event(edit self, date_word: Str, words: [Str]) {
-  date = @read_date(date_word)
-  if @section is not :agreement(_) { fail @mistake("a dated line goes under an agreement") }
+fn Parser.read_tax(edit self, words: [Str]) {
+  [name] = words else fail @mistake("expected `tax NAME`, with one word for the name")
+  if @taxes.has(name) { fail @mistake("there's already a tax {name}") }
+  @taxes[name] = TaxDraft { line: @line, tax: Tax { name } }
+  @section = :tax(name)
+}
+
+fn Parser.read_taxed(edit self, words: [Str]) {
+  [name] = words else fail @mistake("expected `taxed NAME`, with one word for the name")
+  if @section is :top | :tax(_) {
+    fail @mistake("`taxed` goes under the firm, a customer or an agreement")
+  }
+
+  if @taxed.get(@section) is some(first) {
+    fail @mistake("this heading already has a `taxed`, on line {first.line}")
+  }
+
+  @taxed[@section] = Taxed { line: @line, name }
+}
+
+fn Parser.read_dated_line(edit self, date: InputDate, words: [Str]) {
+  match @section {
+    :tax(name) => @read_rate(name, date, words)
+    _ if words is ["rate", ..] => fail @mistake("a rate goes under a tax")
+    :agreement(_, _) => @read_event(date, words)
+    :top | :firm | :customer(_) => fail @mistake("a dated line goes under an agreement")
+  }
+}
+
+fn Parser.read_rate(edit self, name: Str, date: InputDate, words: [Str]) {
+  ["rate", word] = words else fail @mistake("under a tax, expected `DATE rate PERCENT`")
+  percent = read_percent(word)
+    else fail @mistake("{word} isn't a rate from 0 to 100, with at most three decimals")
+  if @taxes[name].tax.changes.any(change => change.date == date) {
+    fail @mistake("{name} already has a rate from {date}")
+  }
+
+  @taxes[name].tax.changes.push(RateChange { date, percent })
+}
+
+fn Parser.read_event(edit self, date: InputDate, words: [Str]) {
   action: Action = match words {
     ["start", ..] => :start(@read_plan(words[1..]))
     ["change", ..] => :change(@read_plan(words[1..]))
@@ -172,12 +224,43 @@ fn Parser.read_plan(self, words: [Str]) -> Plan {
   Plan { name: words[..words.size - 2].join(" "), price }
 }
 
-// This refuses "1.200", which is 1200 to some people, and exponents.
-fn read_price(word: Str) -> Price? {
-  (_, cents) = word.cut('.')
-  if cents is some(digits) and digits.size > 2 { return none }
+fn read_price(word: Str) -> Price? { Price.of(try read_decimal<Money>(word)) }
+
+fn read_percent(word: Str) -> Percent? { Percent.of(try read_decimal<Thousandths>(word)) }
+
+// This refuses exponents, and spare zeros, since a price of "1.200" is 1200 to some people.
+fn read_decimal<D: Decimal>(word: Str) -> D? {
+  (_, fraction) = word.cut('.')
+  if fraction is some(digits) and digits.size > D.places { return none }
   if not word.bytes.all(byte => byte.is_digit() or byte == '.') { return none }
-  Price.of(try Money.read(word))
+  D.read(word)
+}
+
+fn Parser.check_taxes(self) {
+  for name, draft in @taxes {
+    if draft.tax.changes.is_empty() {
+      fail Mistake { line: draft.line, message: "{name} needs a line `DATE rate PERCENT`" }
+    }
+  }
+
+  for _, taxed in @taxed {
+    if not @taxes.has(taxed.name) {
+      fail Mistake { line: taxed.line, message: "there's no tax {taxed.name}" }
+    }
+  }
+}
+
+fn Parser.tax_for(self, draft: Draft) -> Tax? {
+  if @taxes.is_empty() { return none }
+  taxed = @taxed.get(:agreement(draft.customer, draft.id))
+    else @taxed.get(:customer(draft.customer))
+    else @taxed.get(:firm)
+    else fail Mistake {
+      line: draft.line,
+      message: "the agreement, its customer or the firm needs a line `taxed NAME`",
+    }
+
+  @taxes[taxed.name].tax
 }
 
 // What a line is about. Each topic is decided by its latest line, whatever the others say.
@@ -228,7 +311,7 @@ spec fn written_status(events: [Event], day: Int) -> Status {
 }
 
 // A change that's entered late may be at the bottom, so the events are taken in order of date.
-fn finish(draft: Draft) -> Agreement {
+fn finish(draft: Draft, tax: Tax?) -> Agreement {
   // Every day has the status that the lines give it, in whatever order they were written.
   claim if succeeds {
     every day: Int {
@@ -240,6 +323,7 @@ fn finish(draft: Draft) -> Agreement {
     result.customer == draft.customer
       and result.id == draft.id
       and result.schedule.frequency == draft.frequency
+      and result.tax == tax
   }
 
   // The agreement begins on the date of its `start`, which is its billing day unless it has
@@ -298,7 +382,7 @@ fn finish(draft: Draft) -> Agreement {
   }
 
   schedule = Schedule { frequency: draft.frequency, anchor: draft.renewal else first.date }
-  Agreement { customer: draft.customer, id: draft.id, schedule, changes }
+  Agreement { customer: draft.customer, id: draft.id, schedule, changes, tax }
 }
 
 table refusal(status: Status, action: Action) -> Str? {

@@ -128,8 +128,88 @@ test "any other line may end with a comment" {
 }
 
 test "a damaged file is read or refused, without a panic" (position: u16, new_byte: u8?) {
-  var bytes = copy sample.bytes
-  index = Int(position) % bytes.size
-  if new_byte is some(byte) { bytes[index] = byte } else { bytes.truncate(index) }
-  _ = mistake_in(bytes.utf8_lossy())
+  for text in [sample, taxed_sample] {
+    var bytes = copy text.bytes
+    index = Int(position) % bytes.size
+    if new_byte is some(byte) { bytes[index] = byte } else { bytes.truncate(index) }
+    _ = mistake_in(bytes.utf8_lossy())
+  }
+}
+
+const taxed_sample = """
+  firm Northwind
+    taxed VAT
+    address 1 Quay Street
+  currency EUR
+  tax VAT  # the standard rate
+    2026-02-01 rate 21.125  # from the budget
+    2020-01-01 rate 20.0
+  customer a A Ltd
+    agreement news monthly
+      2026-01-05 start Digest at 10
+      taxed Reduced  # printed matter
+    agreement web monthly
+      2026-01-05 start Basic at 10
+  customer b B Inc
+    taxed Export
+    agreement news monthly
+      2026-01-05 start Digest at 10
+    agreement web monthly
+      taxed VAT
+      2026-01-05 start Basic at 10
+  tax Export
+    2020-01-01 rate 0
+  tax Reduced
+    2020-01-01 rate 100.000
+  """
+
+test "an agreement's tax outranks its customer's, which outranks the firm's" {
+  book = parse(taxed_sample)
+  expect book.agreements.map(agreement => copy (agreement.tax?.name else "none"))
+    == ["Reduced", "VAT", "Export", "VAT"]
+  expect book.agreements[1].tax == Tax {
+    name: "VAT",
+    changes: [
+      RateChange { date: date("2026-02-01"), percent: 21.125 },
+      RateChange { date: date("2020-01-01"), percent: 20 },
+    ],
+  }
+}
+
+test "a rate that could be misread is refused" {
+  rate = each("-1", "+5", "100.001", "5.5555", "5.0000", "5,5", "20%", "1e1", ".", "1.2.3")
+  expect mistake_after_start("tax VAT\n2026-01-01 rate {rate}")
+    == "7: {rate} isn't a rate from 0 to 100, with at most three decimals"
+  expect mistake_after_start("tax VAT\n2026-01-01 {each("rate", "rate 20 %", "20", "cancel")}")
+    == "7: under a tax, expected `DATE rate PERCENT`"
+}
+
+const vat = "tax VAT\n2026-01-01 rate 20\n"
+
+test "a tax that's repeated, incomplete or out of place is refused" {
+  expect mistake_after_start(vat + vat) == "8: there's already a tax VAT"
+  expect mistake_after_start("taxed VAT\ntax GST\n{vat}")
+    == "7: GST needs a line `DATE rate PERCENT`"
+  expect mistake_after_start("{vat}2025-01-01 rate 19\n2026-01-01 rate {each("20", "21")}")
+    == "9: VAT already has a rate from 2026-01-01"
+  expect mistake_after_start(each("tax", "tax Sales tax")).starts_with("6: expected `tax NAME`")
+  expect mistake_after_start("2026-01-01 rate 20") == "6: a rate goes under a tax"
+  expect mistake_after_start("{vat}agreement mail yearly")
+    == "8: an agreement goes under a customer"
+  expect mistake_after_start("{vat}address Leeds").starts_with("8: an address goes right under")
+}
+
+test "a `taxed` that's unknown, repeated, out of place or missing is refused" {
+  expect mistake_after_start("taxed VAT") == "6: there's no tax VAT"
+  expect mistake_after_start("taxed VAT\ncustomer bo Bo\ntaxed vat\n{vat}")
+    == "8: there's no tax vat"
+  expect mistake_after_start("taxed VAT\ntaxed VAT\n{vat}")
+    == "7: this heading already has a `taxed`, on line 6"
+  expect mistake_in("{each("firm N", "customer a A")}\ntaxed A\naddress Leeds\ntaxed B")
+    == "4: this heading already has a `taxed`, on line 2"
+  expect mistake_after_start(each("taxed", "taxed at 20")).starts_with("6: expected `taxed NAME`")
+  expect mistake_in("{each("\n\n", vat)}taxed VAT")
+    == "3: `taxed` goes under the firm, a customer or an agreement"
+  expect mistake_after_start("customer bo Bo\ntaxed VAT\n{vat}")
+    == "4: the agreement, its customer or the firm needs a line `taxed NAME`"
 }
