@@ -2,6 +2,7 @@
 import time { Date, DayNumber }
 import ./agreements { Agreement, Change, Money, Price, Status, max_price, status_on }
 import ./calendar { InputDate, Period }
+import ./taxes { TaxRate }
 
 // One period of one agreement. Charges and what was billed for them are matched by this.
 pub data Subject { customer: Text, agreement: Text, period: Period }
@@ -9,8 +10,8 @@ pub data Subject { customer: Text, agreement: Text, period: Period }
 // A run of days with one status, from `from` up to, but not including, `until`.
 pub data Span { from: DayNumber, until: DayNumber, status: Status }
 
-// `spans` are the reasons for the amount.
-pub data Charge { subject: Subject, amount: Price, spans: List<Span> }
+// `spans` are the reasons for the amount, which is before tax. `rate` is none if it's untaxed.
+pub data Charge { subject: Subject, amount: Price, spans: List<Span>, rate: TaxRate?, tax: Price }
 
 // The price, in cents for a whole period, that applies on a day.
 pub spec fn price_on(changes: [Change], day: Int) -> Int {
@@ -72,11 +73,25 @@ fn span_from(changes: [Change], from: DayNumber, limit: DayNumber) -> Span {
   span
 }
 
+// A whole period has the rate of the day on which it comes due.
+pub spec fn rate_of(agreement: Agreement, period: Period) -> TaxRate? {
+  start = agreement.changes[0].date
+  taxes.rate_on(try agreement.tax, if period.from < start { start } else { period.from })
+}
+
+fn rate_for(agreement: Agreement, period: Period) -> TaxRate? {
+  claim result == rate_of(agreement, period)
+
+  taxes.find_rate(try agreement.tax, max(period.from, agreement.changes[0].date))
+}
+
 pub fn charge_for(agreement: Agreement, period: Period) -> Charge {
   require period.from.day_number() < period.until.day_number()
   claim result.subject == Subject { customer: agreement.customer, agreement: agreement.id, period }
   claim is_cost_of(result.amount, agreement.changes, period)
   claim result.amount.units == cost_of(agreement.changes, period)
+  claim result.rate == rate_of(agreement, period)
+  claim result.tax.units == taxes.tax_on(result.amount.units, result.rate)
   claim explains(
     result.spans,
     agreement.changes,
@@ -101,7 +116,8 @@ pub fn charge_for(agreement: Agreement, period: Period) -> Charge {
   // Rounding once, and not for each span, means that splitting a period can't add a cent to it.
   amount = Money.units(cent_days).div(until - from, :half_up)
   subject = Subject { customer: agreement.customer, agreement: agreement.id, period }
-  Charge { subject, amount, spans }
+  rate = rate_for(agreement, period)
+  Charge { subject, amount, spans, rate, tax: taxes.tax_for(amount, rate) }
 }
 
 // The harm to rule out: paying more than the dearest of a period's days, or less than the cheapest.
