@@ -4,8 +4,13 @@ import ./agreements { Money, Status }
 import ./calendar { Period }
 import ./history { Document, Kind }
 import ./pricing { Charge, Subject }
+import ./taxes { TaxRate }
 
 pub fn money(amount: Money) -> Text { amount.text().with_commas() }
+
+pub fn tax_rate(rate: TaxRate) -> Text {
+  "{rate.name} at {rate.percent.text().without_trailing_zeros()}%"
+}
 
 // People count both ends, so this gives the last day and not the one after it.
 pub fn days(period: Period) -> Text {

@@ -3,6 +3,7 @@ import time { Date }
 import ./agreements { Money, Party, Price }
 import ./calendar { Period }
 import ./pricing { Subject }
+import ./taxes { Amounts, TaxRate }
 
 pub table Kind | prefix: Str | title: Str {
   invoice      | "INV"       | "Invoice"
@@ -12,7 +13,21 @@ pub table Kind | prefix: Str | title: Str {
 // A line is never for nothing, and the kind of its document says which way the money goes.
 pub type Amount = Price where it > 0
 
-pub data Line { agreement: Text, period: Period, amount: Amount, reasons: List<Text> }
+pub data LineTax { rate: TaxRate, amount: Price }
+
+// `amount` is before tax. A `tax` that's none isn't saved, so a history from before there was tax
+// still matches its checksum.
+pub data Line {
+  agreement: Text,
+  period: Period,
+  amount: Amount,
+  reasons: List<Text>,
+  tax: LineTax? = none,
+}
+
+pub fn Line.rate(self) -> TaxRate? { @tax?.rate }
+
+pub fn Line.amounts(self) -> Amounts { Amounts { cost: @amount, tax: @tax?.amount else 0 } }
 
 // A document holds all that it shows, so that no later edit of the agreements can change it.
 pub data Document {
@@ -28,7 +43,9 @@ pub data Document {
 
 pub fn Document.label(self) -> Text { "{@kind.prefix}-{@number.zero_pad(6)}" }
 
-pub fn Document.total(self) -> Money { @lines.sum(line => line.amount) }
+pub fn Document.subtotal(self) -> Money { @lines.sum(line => line.amount) }
+
+pub fn Document.total(self) -> Money { @subtotal() + @lines.sum(line => line.amounts().tax) }
 
 pub fn Document.subject_of(self, line: Line) -> Subject {
   Subject { customer: @customer, agreement: line.agreement, period: line.period }

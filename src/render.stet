@@ -2,8 +2,9 @@
 import time { Date }
 import unicode
 import ./agreements { Money, Party }
-import ./explain { days, money }
+import ./explain { days, money, tax_rate }
 import ./history { Document, Kind }
+import ./tax_rows { Row }
 
 const width = 72
 
@@ -16,6 +17,13 @@ pub fn document(document: Document) -> Text {
   for line in document.lines {
     text.add(columns("{line.agreement}, {days(line.period)}", money(line.amount)))
     for reason in line.reasons { text.add("    {reason}\n") }
+    if line.tax is some(tax) { text.add("    {tax_rate(tax.rate)}: {money(tax.amount)}\n") }
+  }
+
+  text.add("\n")
+  if document.lines.any(line => line.tax is not none) {
+    text.add(columns("Subtotal", money(document.subtotal())))
+    for row in tax_rows.of_document(document) { text.add(tax_row(row)) }
   }
 
   label = match document.kind {
@@ -23,7 +31,12 @@ pub fn document(document: Document) -> Text {
     :credit_note => "Total credited"
   }
 
-  text + "\n" + columns(label, "{document.currency} {money(document.total())}")
+  text + columns(label, "{document.currency} {money(document.total())}")
+}
+
+fn tax_row(row: Row) -> Text {
+  name = row.rate.map(tax_rate) else "No tax"
+  columns("{name} on {money(row.amounts.cost)}", money(row.amounts.tax))
 }
 
 pub fn preview(drafts: [Document], today: Date) -> Text {

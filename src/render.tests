@@ -1,7 +1,10 @@
+import ./agreements { Percent, Price }
 import ./agreements_file
 import ./billing
+import ./calendar { Period }
 import ./helpers { date }
-import ./history { History }
+import ./history { History, Line, LineTax }
+import ./taxes { TaxRate }
 
 const acme = """
   firm Northwind
@@ -65,5 +68,61 @@ test "a period that no longer exists is explained" {
     web, 2026-03-01 to 2026-03-31                                     100.00
         No such period is due under the current agreements, so it costs 0.00
         Already invoiced 100.00 on INV-000001
+    """)
+}
+
+fn taxed(name: Str, percent: Percent, amount: Price) -> LineTax? {
+  LineTax { rate: TaxRate { name, percent }, amount }
+}
+
+// Shows a document that has a line for 10.03 with each of these taxes.
+fn document_with(kind: Kind, line_taxes: [LineTax?]) -> Text {
+  period = Period { from: date("2026-04-01"), until: date("2026-05-01") }
+  document(Document {
+    kind,
+    number: 1,
+    date: period.from,
+    currency: "EUR",
+    firm: Party { name: "Northwind" },
+    customer: "acme",
+    recipient: Party { name: "Acme Ltd" },
+    lines: line_taxes.map(tax => {
+      Line { agreement: "web", period, amount: 10.03, reasons: ["A reason"], tax }
+    }),
+  })
+}
+
+test "a line that's taxed, even at 0%, says so last, and its document gains rows" {
+  expect document_with(:credit_note, [taxed("Export", 0, 0)]).ends_with("""
+    web, 2026-04-01 to 2026-04-30                                      10.03
+        A reason
+        Export at 0%: 0.00
+
+    Subtotal                                                           10.03
+    Export at 0% on 10.03                                               0.00
+    Total credited                                                 EUR 10.03
+
+    """)
+}
+
+test "rows go by character code and then by rate, and add up their lines' tax" {
+  line_taxes = [
+    none,
+    taxed("eco", 0.125, 0.01),
+    taxed("VAT", 100, 10.03),
+    taxed("VAT", 20, 2.01),
+    taxed("VAT", 5.5, 0.55),
+    taxed("VAT", 20, 2.01),
+  ]
+  expect document_with(:invoice, line_taxes).ends_with("""
+
+    Subtotal                                                           60.18
+    VAT at 5.5% on 10.03                                                0.55
+    VAT at 20% on 20.06                                                 4.02
+    VAT at 100% on 10.03                                               10.03
+    eco at 0.125% on 10.03                                              0.01
+    No tax on 10.03                                                     0.00
+    Total due                                                      EUR 74.79
+
     """)
 }

@@ -1,9 +1,27 @@
 // Which rate of a tax applies on a day, and what it adds to a cost.
 import time { Date }
-import ./agreements { Percent, Price, RateChange, Tax }
+import ./agreements { Money, Percent, Price, RateChange, Tax }
 
 // One tax at one percentage, such as VAT at 20%.
 pub data TaxRate { name: Text, percent: Percent }
+
+// A sum of money before tax, and the tax that goes with it.
+pub data Amounts { cost: Money = 0, tax: Money = 0 }
+
+pub fn Amounts.add(edit self, other: Amounts) {
+  @cost += other.cost
+  @tax += other.tax
+}
+
+// This lets one claim cover both.
+pub type Part = cost | tax
+
+pub spec fn Amounts.cents(self, part: Part) -> Int {
+  match part {
+    :cost => @cost.units
+    :tax => @tax.units
+  }
+}
 
 // Returns the change with the latest date, of those that have taken effect by this day.
 pub spec fn latest_change(changes: [RateChange], day: Date) -> RateChange? {
