@@ -1,34 +1,34 @@
 // Compares the charges with the history, and makes the documents that close the gap.
 import time { Date }
-import ./agreements { Agreement, Book, Money, Party }
+import ./agreements { Agreement, Book, Party, Price }
 import ./calendar { InputDate }
-import ./explain
-import ./history { Amount, Document, History, Kind, Line }
-import ./pricing { Charge, Subject }
+import ./explain { Reasons }
+import ./history { Amount, Document, History, Kind, Line, LineTax }
+import ./pricing { Account, Charge, Subject }
+import ./taxes { Amounts, Part }
 
-// The claims below hold for each customer as a whole, and for each single period.
-pub type Scope = customer(Text) | subject(Subject)
+// The claims below hold for each customer as a whole, for each single period, and for each period
+// under each rate. They hold for the amounts before tax, and for the tax.
+pub type Scope = customer(Text, Part) | subject(Subject, Part) | account(Account, Part)
 
-pub spec fn Scope.counts(self, subject: Subject, cents: Int) -> Int {
-  is_inside = match self {
-    :customer(id) => subject.customer == id
-    :subject(only) => subject == only
+pub spec fn Scope.counts(self, account: Account, amounts: Amounts) -> Int {
+  match self {
+    :customer(id, part) if account.subject.customer == id => amounts.cents(part)
+    :subject(only, part) if account.subject == only => amounts.cents(part)
+    :account(only, part) if account == only => amounts.cents(part)
+    else => 0
   }
-
-  if is_inside { cents } else { 0 }
 }
 
 pub spec fn charged(charges: [Charge], scope: Scope) -> Int {
-  charges.sum(charge => scope.counts(charge.subject, charge.amount.units))
+  charges.sum(charge => scope.counts(charge.account(), charge.amounts()))
 }
 
 pub spec fn billed_by(document: Document, lines: [Line], scope: Scope) -> Int {
-  lines.sum(
-    line => scope.counts(
-      document.subject_of(line),
-      if document.kind is :invoice { line.amount.units } else { -line.amount.units },
-    )
-  )
+  lines.sum(line => {
+    cents = scope.counts(document.account_of(line), line.amounts())
+    if document.kind is :invoice { cents } else { -cents }
+  })
 }
 
 // Invoices minus credit notes, in cents.
@@ -41,16 +41,25 @@ pub spec fn is_settled(charges: [Charge], documents: [Document]) -> Bool {
 }
 
 spec fn is_each_period_settled(charges: [Charge], documents: [Document]) -> Bool {
-  every subject: Subject {
-    billed(documents, :subject(subject)) == charged(charges, :subject(subject))
+  every account: Account {
+    every part: Part {
+      billed(documents, :account(account, part)) == charged(charges, :account(account, part))
+    }
   }
 }
 
-// Each due period has been billed just what the agreements say, and any other period nothing.
+// Each due period has been billed just what the agreements say, and any other period nothing. So
+// has its tax, and nothing stays billed under any other tax or rate.
 pub spec fn is_up_to_date(documents: [Document], agreements: [Agreement], today: Date) -> Bool {
-  every subject: Subject {
-    billed(documents, :subject(subject)) == pricing.cost_due(subject, agreements, today)
-  }
+  (every subject: Subject {
+    billed(documents, :subject(subject, :cost)) == pricing.cost_due(subject, agreements, today)
+  })
+    and every account: Account {
+      every part: Part {
+        billed(documents, :account(account, part))
+          == pricing.amount_due(account, part, agreements, today)
+      }
+    }
 }
 
 // It has the run's date and the firm's currency, and goes from the firm to the customer it bills.
@@ -75,24 +84,31 @@ pub fn catch_up(edit history: History, book: Book, today: InputDate) {
 
   charges = pricing.charges_through(book.agreements, today)
   prove every subject: Subject {
-    charged(charges, :subject(subject)) == pricing.charged_for(subject, charges)
+    charged(charges, :subject(subject, :cost)) == pricing.charged_for(subject, charges)
+  }
+
+  prove every account: Account {
+    every part: Part {
+      charged(charges, :account(account, part)) == pricing.charged_to(account, part, charges)
+    }
   }
 
   settle(edit history, charges, book, today)
 }
 
-// What was billed for this period is so far from any price that no run can have issued it.
+// What was billed for this period is so far from any price, or its tax from its rate, that no run
+// can have issued it.
 pub data ImpossibleTotal { subject: Subject }
 
-// What's still to be invoiced for a period. It's negative if too much has been.
-data Difference { subject: Subject, amount: Money }
+// What's still to be invoiced to an account. It's negative if too much has been.
+data Difference { account: Account, amounts: Amounts }
 
 spec fn owed(differences: [Difference], scope: Scope) -> Int {
-  differences.sum(difference => scope.counts(difference.subject, difference.amount.units))
+  differences.sum(difference => scope.counts(difference.account, difference.amounts))
 }
 
-spec fn total_of(balances: Map<Subject, Money>, scope: Scope) -> Int {
-  balances.entry_list().sum(entry => scope.counts(entry.key, entry.value.units))
+spec fn total_of(balances: Map<Account, Amounts>, scope: Scope) -> Int {
+  balances.entry_list().sum(entry => scope.counts(entry.key, entry.value))
 }
 
 // Adds to the history what has to be issued: for each customer, at most one invoice and one credit
@@ -111,8 +127,8 @@ fn settle(edit history: History, charges: [Charge], book: Book, today: Date) {
   }
 
   differences = find_differences(charges, history.documents)
-  subjects = differences.map(difference => copy difference.subject)
-  reasons = explain.reasons_for(subjects, charges, history.documents)
+  accounts = differences.map(difference => copy difference.account)
+  reasons = Reasons(accounts, charges, history.documents)
   groups = differences.group_by(document_key)
   prove every scope: Scope {
     owed_in(groups.entry_list(), scope) == owed(differences, scope)
@@ -121,7 +137,7 @@ fn settle(edit history: History, charges: [Charge], book: Book, today: Date) {
       differences,
       document_key,
       groups,
-      difference => scope.counts(difference.subject, difference.amount.units),
+      difference => scope.counts(difference.account, difference.amounts),
     )
   }
 
@@ -136,7 +152,8 @@ fn settle(edit history: History, charges: [Charge], book: Book, today: Date) {
   }
 }
 
-// The harm to rule out: crediting a customer more than they were invoiced, even for one period.
+// The harm to rule out: crediting a customer more than they were invoiced, even for one period,
+// or crediting tax under a name or a rate at which it wasn't invoiced.
 pub proof fn credits_never_exceed_invoices(charges: [Charge], documents: [Document], scope: Scope) {
   require is_settled(charges, documents)
   claim billed(documents, scope) >= 0
@@ -145,7 +162,8 @@ pub proof fn credits_never_exceed_invoices(charges: [Charge], documents: [Docume
 // The other claims add up lines, but what a customer pays is the total.
 pub proof fn total_is_what_is_billed(document: Document) {
   claim if document.total() returns total {
-    billed_by(document, document.lines, :customer(document.customer))
+    billed_by(document, document.lines, :customer(document.customer, :cost))
+        + billed_by(document, document.lines, :customer(document.customer, :tax))
       == if document.kind is :invoice { total.units } else { -total.units }
   }
 }
@@ -155,12 +173,12 @@ fn next_document(
   customer: Str,
   kind: Kind,
   differences: [Difference],
-  reasons: Map<Subject, List<Text>>,
+  reasons: Reasons,
   book: Book,
   today: Date,
 ) -> Document {
   proved require every difference in differences {
-    difference.subject.customer == customer and kind_for(difference) == kind
+    difference.account.subject.customer == customer and kind_for(difference) == kind
   }
 
   claim if succeeds {
@@ -191,17 +209,25 @@ fn next_document(
       billed_by(document, document.lines, scope) == owed(differences[..at], scope)
     }
 
-    subject = difference.subject
-    amount = Amount.of(difference.amount.abs()) else fail ImpossibleTotal { subject }
-    document.lines.push(Line {
-      agreement: subject.agreement,
-      period: subject.period,
-      amount,
-      reasons: reasons[subject],
-    })
+    document.lines.push(line_for(difference, kind, reasons))
   }
 
   document
+}
+
+// A greater cost never has less tax, so in a sound history the two differ in the same direction.
+fn line_for(difference: Difference, kind: Kind, reasons: Reasons) -> Line {
+  Account { subject, rate } = difference.account
+  amounts = kind.signed(difference.amounts)
+  amount = Amount.of(amounts.cost) else fail ImpossibleTotal { subject }
+  tax = Price.of(amounts.tax) else fail ImpossibleTotal { subject }
+  Line {
+    agreement: subject.agreement,
+    period: subject.period,
+    amount,
+    reasons: reasons.for_line(difference.account),
+    tax: rate.map(known => LineTax { rate: known, amount: tax }),
+  }
 }
 
 fn find_differences(charges: [Charge], documents: [Document]) -> List<Difference> {
@@ -213,25 +239,29 @@ fn find_differences(charges: [Charge], documents: [Document]) -> List<Difference
 
   balances = find_balances(charges, documents)
 
-  // A Map has each key once, so the total for one period is its entry.
-  prove every subject, amount in balances { total_of(balances, :subject(subject)) == amount.units }
+  // A Map has each key once, so the total for one account is its entry.
+  prove every account, amounts in balances {
+    every part: Part {
+      total_of(balances, :account(account, part)) == amounts.cents(part)
+    }
+  }
 
   balances.entry_list()
-    .filter(entry => entry.value != 0)
-    .map(entry => Difference { subject: entry.key, amount: entry.value })
+    .filter(entry => entry.value != Amounts {})
+    .map(entry => Difference { account: entry.key, amounts: entry.value })
 }
 
-// Returns each period's charge, less what has been billed for it.
-fn find_balances(charges: [Charge], documents: [Document]) -> Map<Subject, Money> {
+// Returns each account's charge, less what has been billed to it.
+fn find_balances(charges: [Charge], documents: [Document]) -> Map<Account, Amounts> {
   claim every scope: Scope {
     total_of(result, scope) == charged(charges, scope) - billed(documents, scope)
   }
 
-  var balances = Map<Subject, Money>()
+  var balances = Map<Account, Amounts>()
   for at, charge in charges {
     invariant every scope: Scope { total_of(balances, scope) == charged(charges[..at], scope) }
 
-    add_to(edit balances, charge.subject, charge.amount)
+    add_to(edit balances, charge.account(), charge.amounts())
   }
 
   for at, document in documents {
@@ -245,7 +275,7 @@ fn find_balances(charges: [Charge], documents: [Document]) -> Map<Subject, Money
   balances
 }
 
-fn deduct(edit balances: Map<Subject, Money>, document: Document) {
+fn deduct(edit balances: Map<Account, Amounts>, document: Document) {
   claim every scope: Scope {
     total_of(balances, scope)
       == total_of(old balances, scope) - billed_by(document, document.lines, scope)
@@ -257,16 +287,16 @@ fn deduct(edit balances: Map<Subject, Money>, document: Document) {
         == total_of(old balances, scope) - billed_by(document, document.lines[..at], scope)
     }
 
-    add_to(edit balances, document.subject_of(line), -document.kind.signed(line.amount))
+    add_to(edit balances, document.account_of(line), document.kind.signed(line.amounts()).negated())
   }
 }
 
-fn add_to(edit balances: Map<Subject, Money>, subject: Subject, amount: Money) {
+fn add_to(edit balances: Map<Account, Amounts>, account: Account, amounts: Amounts) {
   claim every scope: Scope {
-    total_of(balances, scope) == total_of(old balances, scope) + scope.counts(subject, amount.units)
+    total_of(balances, scope) == total_of(old balances, scope) + scope.counts(account, amounts)
   }
 
-  balances.get_or_insert(subject, 0) += amount
+  balances.get_or_insert(account, Amounts {}).add(amounts)
 }
 
 spec fn owed_in(groups: [MapEntry<(Text, Kind), List<Difference>>], scope: Scope) -> Int {
@@ -275,11 +305,11 @@ spec fn owed_in(groups: [MapEntry<(Text, Kind), List<Difference>>], scope: Scope
 
 // Differences with the same key share a document.
 fn document_key(difference: Difference) -> (Text, Kind) {
-  (difference.subject.customer, kind_for(difference))
+  (difference.account.subject.customer, kind_for(difference))
 }
 
 fn kind_for(difference: Difference) -> Kind {
-  if difference.amount > 0 { :invoice } else { :credit_note }
+  if difference.amounts.cost > 0 { :invoice } else { :credit_note }
 }
 
 // A customer who's gone from the agreements is credited at their last known address.

@@ -10,7 +10,8 @@ fn History.run(edit self, customers: Str, today: Str) -> List<Text> {
   before = @documents.size
   catch_up(edit self, book, date(today))
   @documents[before..].flat_map(document => document.lines.map(line => {
-    "{document.label()} {document.recipient.name} {line.period.from} {line.amount}"
+    tax = line.tax.map(tax => " + {tax.amount} {explain.tax_rate(tax.rate)}") else ""
+    "{document.label()} {document.recipient.name} {line.period.from} {line.amount}{tax}"
   }))
 }
 
@@ -56,4 +57,54 @@ test "a customer who's gone is credited under their last name" {
   var history = History.new()
   _ = history.run(acme, "2026-04-01")
   expect history.run("", "2026-04-02") == ["CRN-000001 Acme 2026-04-01 30.00"]
+}
+
+const vat = "taxed VAT\ntax VAT\n2026-01-01 rate 20\n"
+
+test "registering for a tax leaves the past alone" {
+  var history = History.new()
+  _ = history.run(acme, "2026-04-01")
+  expect history.run(vat.replace("01-01", "04-02") + acme, "2026-05-01")
+    == ["INV-000002 Acme 2026-05-01 30.00 + 6.00 VAT at 20%"]
+}
+
+test "a correction's tax is the gap in the period's, and not the rate on the correction" {
+  var history = History.new()
+  expect history.run(vat + acme.replace("30", "10.02"), "2026-04-01")
+    == ["INV-000001 Acme 2026-04-01 10.02 + 2.00 VAT at 20%"]
+  expect history.run(vat + acme.replace("30", "10.04"), "2026-04-01")
+    == ["INV-000002 Acme 2026-04-01 0.02 + 0.01 VAT at 20%"]
+  expect history.run(vat + acme.replace("30", "10.07"), "2026-04-01")
+    == ["INV-000003 Acme 2026-04-01 0.03 + 0.00 VAT at 20%"]
+  expect history.run("", "2026-04-01") == ["CRN-000001 Acme 2026-04-01 10.07 + 2.01 VAT at 20%"]
+}
+
+test "a period whose tax changes is credited with the old one, and invoiced afresh" {
+  versions: List<(Text, Text)> = [
+    ("", ""),
+    (vat, " + 4.00 VAT at 20%"),
+    (vat.replace("VAT", "GST"), " + 4.00 GST at 20%"),
+    (vat.replace("rate 20", "rate 0"), " + 0.00 VAT at 0%"),
+    (vat.replace("rate 20", "rate 20.0"), " + 4.00 VAT at 20%"),
+  ]
+  (was, now) = (versions[each(0..5)], versions[each(0..5)])
+  cancelled = "{acme}2026-04-21 cancel"
+  var history = History.new()
+  for version in [acme, cancelled] { _ = history.run(was.0 + version, "2026-04-01") }
+  lines = history.run(now.0 + cancelled, "2026-04-01")
+  if was.1 == now.1 {
+    expect lines == []
+  } else {
+    expect lines
+      == ["INV-000002 Acme 2026-04-01 20.00{now.1}", "CRN-000002 Acme 2026-04-01 20.00{was.1}"]
+  }
+
+  expect history.run(now.0 + cancelled, "2026-04-01") == []
+}
+
+test "a period that changes its tax and now costs nothing is only credited" {
+  var history = History.new()
+  _ = history.run(vat + acme, "2026-04-01")
+  expect history.run("{acme}2026-04-01 cancel", "2026-04-01")
+    == ["CRN-000001 Acme 2026-04-01 30.00 + 6.00 VAT at 20%"]
 }

@@ -3,7 +3,7 @@ import time { Date }
 import ./agreements { Money, Status }
 import ./calendar { Period }
 import ./history { Document, Kind }
-import ./pricing { Charge, Subject }
+import ./pricing { Account, Charge, Subject }
 import ./taxes { TaxRate }
 
 pub fn money(amount: Money) -> Text { amount.text().with_commas() }
@@ -18,26 +18,56 @@ pub fn days(period: Period) -> Text {
   if last == period.from { "{last}" } else { "{period.from} to {last}" }
 }
 
-// For each of these periods, says what it costs and why, and what has been billed for it before.
-pub fn reasons_for(
-  subjects: [Subject],
-  charges: [Charge],
-  documents: [Document],
-) -> Map<Subject, List<Text>> {
-  not_due: List<Text> = ["No such period is due under the current agreements, so it costs 0.00"]
-  var reasons = Map.of(subjects, subject => (copy subject, copy not_due))
+// What there is to say about a period. It has two lines if its tax has changed, and otherwise one.
+data Story {
+  line_rates: List<TaxRate?> = [],
+  rate_now: TaxRate? = none,
+  cost: List<Text> = ["No such period is due under the current agreements, so it costs 0.00"],
+  billed: List<Text> = [],
+}
+
+pub type Reasons { stories: Map<Subject, Story> }
+
+// Gathers the reasons for a run's lines, of which each of these accounts gets one.
+pub fn Reasons.new(accounts: [Account], charges: [Charge], documents: [Document]) -> Reasons {
+  var stories = Map<Subject, Story>()
+  for account in accounts {
+    stories.get_or_insert(account.subject, Story {}).line_rates.push(account.rate)
+  }
+
   for charge in charges {
-    if reasons.has(charge.subject) { reasons[charge.subject] = describe_charge(charge) }
+    edit story = stories.get(charge.subject) else continue
+    story.rate_now = charge.rate
+    story.cost = describe_charge(charge)
   }
 
   for document in documents {
     for line in document.lines {
-      edit known = reasons.get(document.subject_of(line)) else continue
-      known.push("Already {past_tense(document.kind)} {money(line.amount)} on {document.label()}")
+      edit story = stories.get(document.subject_of(line)) else continue
+      verb = past_tense(document.kind)
+      story.billed.push("Already {verb} {money(line.amount)} on {document.label()}")
     }
   }
 
-  reasons
+  Reasons { stories }
+}
+
+// Says what the line's period costs and why, and what has been billed for it before. If its tax has
+// changed, the invoice is for the first of those, and the credit note for the second.
+pub fn Reasons.for_line(self, account: Account) -> List<Text> {
+  story = @stories[account.subject]
+  other =
+    story.line_rates.first_where(rate => rate != account.rate) else return story.cost + story.billed
+  if account.rate == story.rate_now {
+    story.cost + [describe_tax_change(other, account.rate), "So it's credited, and invoiced afresh"]
+  } else {
+    [describe_tax_change(account.rate, other), "So all that stands billed for it is credited"]
+      + story.billed
+  }
+}
+
+fn describe_tax_change(was: TaxRate?, now: TaxRate?) -> Text {
+  "Its tax has changed from {was.map(tax_rate) else "none"} to {now.map(tax_rate) else "none"}"
 }
 
 table past_tense(kind: Kind) -> Str {

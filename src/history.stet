@@ -2,7 +2,7 @@
 import time { Date }
 import ./agreements { Money, Party, Price }
 import ./calendar { Period }
-import ./pricing { Subject }
+import ./pricing { Account, Subject }
 import ./taxes { Amounts, TaxRate }
 
 pub table Kind | prefix: Str | title: Str {
@@ -51,11 +51,15 @@ pub fn Document.subject_of(self, line: Line) -> Subject {
   Subject { customer: @customer, agreement: line.agreement, period: line.period }
 }
 
-// Returns what an amount on this kind of document adds to the customer's bill.
-pub fn Kind.signed(self, amount: Amount) -> Money {
+pub fn Document.account_of(self, line: Line) -> Account {
+  Account { subject: @subject_of(line), rate: line.rate() }
+}
+
+// Returns what amounts on this kind of document add to the customer's bill.
+pub fn Kind.signed(self, amounts: Amounts) -> Amounts {
   match self {
-    :invoice => amount
-    :credit_note => -amount
+    :invoice => amounts
+    :credit_note => amounts.negated()
   }
 }
 

@@ -2,16 +2,24 @@
 import time { Date, DayNumber }
 import ./agreements { Agreement, Change, Money, Price, Status, max_price, status_on }
 import ./calendar { InputDate, Period }
-import ./taxes { TaxRate }
+import ./taxes { Amounts, Part, TaxRate }
 
-// One period of one agreement. Charges and what was billed for them are matched by this.
+// One period of one agreement.
 pub data Subject { customer: Text, agreement: Text, period: Period }
+
+// One period under one tax and rate, or untaxed. Charges and what was billed are matched by this,
+// so a period whose tax changes is credited under the old one, and invoiced under the new.
+pub data Account { subject: Subject, rate: TaxRate? }
 
 // A run of days with one status, from `from` up to, but not including, `until`.
 pub data Span { from: DayNumber, until: DayNumber, status: Status }
 
 // `spans` are the reasons for the amount, which is before tax. `rate` is none if it's untaxed.
 pub data Charge { subject: Subject, amount: Price, spans: List<Span>, rate: TaxRate?, tax: Price }
+
+pub fn Charge.account(self) -> Account { Account { subject: @subject, rate: @rate } }
+
+pub fn Charge.amounts(self) -> Amounts { Amounts { cost: @amount, tax: @tax } }
 
 // The price, in cents for a whole period, that applies on a day.
 pub spec fn price_on(changes: [Change], day: Int) -> Int {
@@ -162,6 +170,29 @@ pub spec fn charged_for(subject: Subject, charges: [Charge]) -> Int {
   charges.sum(charge => if charge.subject == subject { charge.amount.units } else { 0 })
 }
 
+// A period has its cost and its tax under its own rate, and nothing under any other.
+pub spec fn amount_of(account: Account, part: Part, agreement: Agreement) -> Int {
+  if account.rate != rate_of(agreement, account.subject.period) { return 0 }
+  cost = cost_of(agreement.changes, account.subject.period)
+  match part {
+    :cost => cost
+    :tax => taxes.tax_on(cost, account.rate)
+  }
+}
+
+pub spec fn amount_under(account: Account, part: Part, agreement: Agreement, today: Date) -> Int {
+  if not is_due_under(account.subject, agreement, today) { return 0 }
+  amount_of(account, part, agreement)
+}
+
+pub spec fn amount_due(account: Account, part: Part, agreements: [Agreement], today: Date) -> Int {
+  agreements.sum(agreement => amount_under(account, part, agreement, today))
+}
+
+pub spec fn charged_to(account: Account, part: Part, charges: [Charge]) -> Int {
+  charges.sum(charge => if charge.account() == account { charge.amounts().cents(part) } else { 0 })
+}
+
 // Lists a charge for every period that has come due, even if it's free.
 pub fn charges_through(agreements: [Agreement], today: InputDate) -> List<Charge> {
   // Each due period of each agreement is there once, at its cost, and nothing else is.
@@ -172,6 +203,12 @@ pub fn charges_through(agreements: [Agreement], today: InputDate) -> List<Charge
 
   claim every subject: Subject {
     charged_for(subject, result) == cost_due(subject, agreements, today)
+  }
+
+  claim every account: Account {
+    every part: Part {
+      charged_to(account, part, result) == amount_due(account, part, agreements, today)
+    }
   }
 
   var charges = List<Charge>()
@@ -188,6 +225,12 @@ fn charges_under(agreement: Agreement, today: InputDate) -> List<Charge> {
 
   claim every subject: Subject {
     charged_for(subject, result) == cost_under(subject, agreement, today)
+  }
+
+  claim every account: Account {
+    every part: Part {
+      charged_to(account, part, result) == amount_under(account, part, agreement, today)
+    }
   }
 
   periods = due_periods(agreement, today)

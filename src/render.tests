@@ -16,14 +16,18 @@ const acme = """
   2026-03-31 start Basic at 3100
   """
 
-// Makes a run with each version of the agreements, and shows the last document.
-fn last_document(versions: [Text], today: Str) -> Text {
+// Makes a run with each version of the agreements, and shows every document.
+fn documents_after(versions: [Text], today: Str) -> List<Text> {
   var issued = History.new()
   for version in versions {
     billing.catch_up(edit issued, agreements_file.parse(version), date(today))
   }
 
-  document(issued.documents.last() else panic("nothing was issued"))
+  issued.documents.map(document)
+}
+
+fn last_document(versions: [Text], today: Str) -> Text {
+  documents_after(versions, today).last() else panic("nothing was issued")
 }
 
 test "an invoice explains a partial period and a whole one" {
@@ -124,5 +128,27 @@ test "rows go by character code and then by rate, and add up their lines' tax" {
     No tax on 10.03                                                     0.00
     Total due                                                      EUR 74.79
 
+    """)
+}
+
+test "both lines for a change of tax say why" {
+  versions: List<Text> = [acme, "{acme}\ntaxed VAT\ntax VAT\n2026-04-01 rate 20"]
+  expect last_document(versions, "2026-04-02").ends_with("""
+    web, 2026-04-01 to 2026-04-30                                   3,100.00
+        Its tax has changed from none to VAT at 20%
+        So all that stands billed for it is credited
+        Already invoiced 3,100.00 on INV-000001
+
+    Total credited                                              EUR 3,100.00
+
+    """)
+  expect documents_after(versions, "2026-04-02")[1].contains("""
+    web, 2026-04-01 to 2026-04-30                                   3,100.00
+        Basic at 3,100.00, for the whole period
+        Its tax has changed from none to VAT at 20%
+        So it's credited, and invoiced afresh
+        VAT at 20%: 620.00
+
+    Subtotal
     """)
 }

@@ -13,6 +13,8 @@ pub fn Amounts.add(edit self, other: Amounts) {
   @tax += other.tax
 }
 
+pub fn Amounts.negated(self) -> Amounts { Amounts { cost: -@cost, tax: -@tax } }
+
 // This lets one claim cover both.
 pub type Part = cost | tax
 
