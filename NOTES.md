@@ -60,8 +60,8 @@
 - Editing an agreement's frequency or billing day credits the old periods in full, and invoices the
   new ones. Without `renewing`, the start date is the billing day.
 - Any mistake in the agreements stops the whole run, and the first one found is reported.
-- Years run from 0001 to 9998. A price has only digits and at most two decimal places, and a rate
-  only digits and at most three, with no `%`.
+- Years run from 0001 to 9998, but a return's range may have any date. A price has only digits and
+  at most two decimal places, and a rate only digits and at most three, with no `%`.
 - `issue` refuses a date after the machine's own. It and `preview` refuse a date before the latest
   document's, and a currency other than that document's.
 - Every command refuses a damaged history, or one that lacks a document whose file is in `issued/`.

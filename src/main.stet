@@ -24,13 +24,20 @@ data Options {
 type Command =
   | preview              // show and explain what would be issued, and change nothing
   | issue(IssueOptions)  // issue it, to history.json and to a file for each document in issued/
+  | tax(TaxOptions)      // add up the tax on the documents that are dated in a range
 
 data IssueOptions {
   credit_removed: Bool,  // credit in full any agreement that's no longer in agreements.txt
   allow_old: Bool,       // invoice or credit periods that ended more than 180 days ago
 }
 
+data TaxOptions {
+  from: Date,  // the range's first day
+  to: Date,    // its last day
+} where from <= to, "--from is after --to"
+
 Options is cli.Cli { today as "--today DATE", command as "COMMAND" }
+TaxOptions is cli.Cli { from as "--from DATE", to as "--to DATE" }
 
 // A history is only saved if it has all that was issued before, and adds up to the charges.
 claim before folder.save_history(now) {
@@ -161,10 +168,10 @@ fn main() -> u8 {
 }
 
 fn run(options: Options) {
-  today = options.today else local_date()
   match options.command {
-    :preview => preview(today)
-    :issue(issue_options) => issue(today, issue_options)
+    :preview => preview(options.today else local_date())
+    :issue(issue_options) => issue(options.today else local_date(), issue_options)
+    :tax(range) => print_tax_return(range.from, range.to)
   }
 }
 
@@ -251,4 +258,11 @@ fn report_and_write_files(outcome: Outcome) {
   missing = folder.missing_files(outcome.history.documents[..outcome.issued_before])
   io.write_stdout(render.listing(missing, outcome.new_documents()))
   folder.write_missing_documents(outcome.history)
+}
+
+fn print_tax_return(from: Date, to: Date) {
+  claim never uses files except [files.read]
+  claim folder.load_agreements never called
+
+  io.write_stdout(render.tax_return(folder.load_history().documents, from, to))
 }

@@ -34,6 +34,15 @@ pub fn document(document: Document) -> Text {
   text + columns(label, "{document.currency} {money(document.total())}")
 }
 
+pub fn tax_return(documents: [Document], from: Date, to: Date) -> Text {
+  first = documents.first_where(each => tax_rows.is_dated_in(each, from, to))
+    else return "No documents from {from} to {to}.\n"
+
+  rows = tax_rows.for_return(documents, from, to)
+  total = rows.sum(row => row.amounts.tax)
+  rows.map(tax_row).join("") + columns("Total tax", "{first.currency} {money(total)}")
+}
+
 fn tax_row(row: Row) -> Text {
   name = row.rate.map(tax_rate) else "No tax"
   columns("{name} on {money(row.amounts.cost)}", money(row.amounts.tax))

@@ -1,4 +1,5 @@
 // Adds up documents' lines for each tax and rate.
+import time { Date }
 import ./history { Document }
 import ./taxes { Amounts, Part, TaxRate }
 
@@ -14,6 +15,21 @@ pub spec fn shown(rows: [Row], rate: TaxRate?, part: Part) -> Int {
 pub fn of_document(document: Document) -> List<Row> {
   merge(document.lines.map(line => Row { rate: line.rate(), amounts: line.amounts() }))
 }
+
+// Invoices minus credit notes. A rate whose lines cancel out still has its row.
+pub fn for_return(documents: [Document], from: Date, to: Date) -> List<Row> {
+  var rows = List<Row>()
+  for document in documents {
+    if not is_dated_in(document, from, to) { continue }
+    for row in of_document(document) {
+      rows.push(Row { rate: row.rate, amounts: document.kind.signed(row.amounts) })
+    }
+  }
+
+  merge(rows)
+}
+
+pub fn is_dated_in(document: Document, from: Date, to: Date) -> Bool { from <= document.date <= to }
 
 // Returns one row for each rate. They're in order of name and then percentage, with untaxed last.
 fn merge(rows: [Row]) -> List<Row> {

@@ -1,0 +1,246 @@
+// These tests run the real main on a simulated machine, for a firm that charges tax.
+import server/scenarios {
+  CommandResult, check_concurrent, read_file, remove_file, run_command, write_file,
+}
+import ./main
+
+const agreements = """
+  firm Northwind
+    taxed VAT
+  currency EUR
+  tax VAT
+    2026-02-01 rate 21
+    2020-01-01 rate 20
+  tax Export
+    2020-01-01 rate 0
+  customer a A Ltd
+    agreement web monthly
+      2026-01-05 start Basic at 10.03
+  customer b B Inc
+    taxed Export
+    agreement web monthly
+      2026-02-05 start Basic at 50.00
+    agreement desk quarterly
+      2026-01-10 start Desk at 200.00
+
+  """
+
+fn with_agreements(text: Str, scene: fn()) {
+  scenarios.run(main.main, autostart: false, files: [("agreements.txt", text)], scene)
+}
+
+test "an invoice shows each line's tax, and a row for each rate" with scenarios {
+  text = """
+    firm Northwind
+      taxed VAT
+    currency EUR
+    tax VAT
+      2026-01-01 rate 20.0
+    customer a A Ltd
+      agreement web monthly
+        2025-12-05 start Basic at 30.00
+      agreement news monthly renewing 2025-12-20
+        taxed Reduced # printed matter
+        2026-01-05 start Digest at 18.60
+    tax Reduced
+      2026-01-01 rate 5.50
+
+    """
+  with_agreements(text, () => {
+    expect run_command("preview --today 2026-01-05") == CommandResult {
+      stdout: """
+        Invoice INV-000001                                            2026-01-05
+
+        From: Northwind
+        To:   A Ltd
+        Ref:  a
+
+        web, 2025-12-05 to 2026-01-04                                      30.00
+            Basic at 30.00, for the whole period
+        web, 2026-01-05 to 2026-02-04                                      30.00
+            Basic at 30.00, for the whole period
+            VAT at 20%: 6.00
+        news, 2025-12-20 to 2026-01-19                                      9.00
+            Not started, for 16 of 31 days (2025-12-20 to 2026-01-04)
+            Digest at 18.60, for 15 of 31 days (2026-01-05 to 2026-01-19)
+            By the day, the period costs 9.00
+            Reduced at 5.5%: 0.50
+
+        Subtotal                                                           69.00
+        Reduced at 5.5% on 9.00                                             0.50
+        VAT at 20% on 30.00                                                 6.00
+        No tax on 30.00                                                     0.00
+        Total due                                                      EUR 75.50
+        ------------------------------------------------------------------------
+        Would issue 1 invoice for EUR 75.50.
+        This is a preview, and nothing has been issued.
+
+        """,
+    }
+  })
+}
+
+test "an agreement that no `taxed` covers stops the run" with scenarios {
+  text = """
+    firm Northwind
+    currency EUR
+    tax VAT
+      2020-01-01 rate 20
+    customer a A Ltd
+      taxed VAT
+      agreement web monthly
+        2026-01-05 start Basic at 30.00
+    customer b B Inc
+      agreement web monthly
+        2026-01-05 start Basic at 30.00
+
+    """
+  with_agreements(text, () => {
+    result = run_command("issue --today 2026-01-05")
+    expect result.exit_code == 1 and result.stdout == ""
+    expect result.stderr.starts_with("invoices: agreements.txt:10: ")
+  })
+}
+
+test "the return adds up invoices and their corrections" with scenarios {
+  with_agreements(agreements, () => {
+    expect run_command("issue --today 2026-02-05") == CommandResult {
+      stdout: """
+        INV-000001  A Ltd                                                  24.18
+        INV-000002  B Inc                                                 250.00
+        Issued 2 invoices for EUR 274.18. The files are in issued/.
+
+        """,
+    }
+
+    cancelled = agreements.replace("10.03\n", "10.03\n2026-01-23 cancel\n")
+    write_file("agreements.txt", cancelled)
+    expect run_command("issue --today 2026-02-20") == CommandResult {
+      stdout: """
+        CRN-000001  A Ltd                                                  17.20
+        Issued 1 credit note for EUR 17.20. The files are in issued/.
+
+        """,
+    }
+
+    write_file("agreements.txt", cancelled.replace("quarterly\n", "quarterly\ntaxed VAT\n"))
+    expect run_command("issue --today 2026-03-05") == CommandResult {
+      stdout: """
+        INV-000003  B Inc                                                 290.00
+        CRN-000002  B Inc                                                 200.00
+        Issued 1 invoice for EUR 290.00 and 1 credit note for EUR 200.00. The files are in issued/.
+
+        """,
+    }
+
+    expect run_command("tax --from 2026-01-01 --to 2026-03-31") == CommandResult {
+      stdout: """
+        Export at 0% on 100.00                                              0.00
+        VAT at 20% on 205.82                                               41.16
+        VAT at 21% on 0.00                                                  0.00
+        Total tax                                                      EUR 41.16
+
+        """,
+    }
+
+    expect run_command("tax --from 2026-02-20 --to 2026-03-05") == CommandResult {
+      stdout: """
+        Export at 0% on -150.00                                             0.00
+        VAT at 20% on 195.79                                               39.15
+        VAT at 21% on -10.03                                               -2.11
+        Total tax                                                      EUR 37.04
+
+        """,
+    }
+
+    write_file("agreements.txt", "half edited\n")
+    expect run_command("tax --from 2026-02-06 --to 2026-02-19")
+      == CommandResult { stdout: "No documents from 2026-02-06 to 2026-02-19.\n" }
+  })
+}
+
+test "changing an old period's tax needs --allow-old, and can make a return negative"
+    with scenarios {
+  text = """
+    firm Northwind
+      taxed VAT
+    currency EUR
+    tax VAT
+      2020-02-01 rate 20
+    customer a A Ltd
+      agreement web monthly
+        2020-01-01 start Basic at 1000
+        2020-03-01 cancel
+    """
+  with_agreements(text, () => {
+    _ = run_command("issue --today 2020-02-01")
+    write_file("agreements.txt", text.replace("2020-02-01 rate 20", "2020-01-01 rate 9.999"))
+    refusal = run_command("issue --today 2021-01-01")
+    expect refusal.exit_code == 1 and refusal.stderr.contains("a/web from 2020-01-01")
+    expect run_command("issue --today 2021-01-01 --allow-old").exit_code == 0
+    expect run_command("tax --from 2021-01-01 --to 2021-01-01").stdout == """
+      VAT at 9.999% on 2,000.00                                         199.98
+      VAT at 20% on -1,000.00                                          -200.00
+      No tax on -1,000.00                                                 0.00
+      Total tax                                                      EUR -0.02
+
+      """
+  })
+}
+
+const whole_return = "tax --from 0001-01-01 --to 9999-12-31"
+
+test "a return needs only the history, and writes nothing" with scenarios {
+  with_agreements(agreements, () => {
+    expect run_command(whole_return)
+      == CommandResult { stdout: "No documents from 0001-01-01 to 9999-12-31.\n" }
+    expect read_file("history.json") is none
+
+    _ = run_command("issue --today 2026-01-05")
+    saved = read_file("history.json")
+    remove_file("agreements.txt")
+    remove_file("issued/INV-000001.txt")
+    expect run_command(whole_return).stdout.ends_with(" EUR 2.01\n")
+    expect read_file("history.json") == saved and read_file("issued/INV-000001.txt") is none
+  })
+}
+
+test "a return refuses a damaged record as a preview does, even outside its range" with scenarios {
+  with_agreements(agreements, () => {
+    _ = run_command("issue --today 2026-01-05")
+    name = each("history.json", "issued/INV-000001.txt", "issued/INV-000002.txt")
+    write_file(name, (read_file(name) else "Unrecorded").replace("2.01", "2.00"))
+    result = run_command(each(whole_return, "tax --from 2020-01-01 --to 2020-01-01"))
+    expect result.exit_code == 1 and result == run_command("preview")
+  })
+}
+
+test "a history whose tax no run can have issued is refused" with scenarios {
+  with_agreements(agreements, () => {
+    _ = run_command("issue --today 2026-01-05")
+    saved = read_file("history.json") else panic("it has been saved")
+    unchecked = saved.lines().filter(line => not line.contains(`"checksum"`)).join("\n")
+    write_file("history.json", unchecked.replace("2.01", each("2.00", "2.02")))
+    remove_file("issued/INV-000001.txt")
+    result = run_command("issue --today 2026-01-05")
+    expect result.exit_code == 1 and result.stderr.ends_with("is impossible\n")
+  })
+}
+
+test "a return beside a run counts all of its documents or none" with scenarios {
+  with_agreements(agreements, () => check_concurrent("issue --today 2026-02-05", whole_return))
+}
+
+test "a missing date or a backwards range is a wrong command line" with scenarios {
+  with_agreements(agreements, () => {
+    range = each(
+      "",
+      "--from 2026-01-01",
+      "--to 2026-01-01",
+      "--from 2026-01-02 --to 2026-01-01",
+      "--from 2026-01-01 --to 2026-02-30",
+    )
+    result = run_command("tax {range}")
+    expect result.exit_code == 2 and result.stdout == ""
+  })
+}
