@@ -3,7 +3,7 @@
 import time { Date }
 import server/scenarios { read_file, run_command, write_file }
 import ./main
-import ./printed { Item, Printed, Rate, read_document }
+import ./printed { Item, Levy, Printed, Rate, TaxRow, read_cents, read_document, read_tax_row }
 
 // Days since 2019-12-01, which cover a leap day and two other Februaries.
 type Day = Int where 0 <= it <= 900
@@ -55,6 +55,19 @@ type Edit =
   | remove(Slot)
 
 type Edits = List<Edit> where it.size <= 4
+
+table TaxName | word: Str {
+  vat         | "VAT"
+  eco         | "eco"
+}
+
+type Thousandths = Int where 0 <= it <= 100_000
+
+// A rate that's none is 20%, so that two often agree. Of two on one day, only the last is written.
+type TaxRates = List<(Start, Thousandths?)> where 1 <= it.size <= 4
+
+// The firm's taxes, and the `taxed` line under each heading.
+data Regime { rates: [TaxRates; 2], firm: TaxName, customers: [TaxName?; 2], deals: [TaxName?; 3] }
 
 // The options that a run is given.
 data Consent { credit_removed: Bool = false, allow_old: Bool = false }
@@ -153,9 +166,30 @@ fn cost_of(rates: [Rate]) -> Int {
 // One period of one agreement. Both `first` and `last` are included.
 data Term { customer: Text, agreement: Text, first: Date, last: Date }
 
-// Returns the rates of each period that has come due.
-fn due_terms(deals: Map<Int, Deal>, today: Int) -> Map<Term, List<Rate>> {
-  var terms = Map<Term, List<Rate>>()
+fn Regime.rates_by_day(self, name: TaxName) -> Map<Int, Int> {
+  Map.of(@rates[Int(name)], ((start, rate)) => (start.day(), Int(rate else 20_000)))
+}
+
+fn Regime.levy_on(self, due_day: Int, slot: Int, customer: Customer) -> Levy? {
+  name = @deals[slot] else @customers[Int(customer)] else @firm
+  rates = @rates_by_day(name)
+  for day in reverse 0..due_day + 1 {
+    if rates.get(day) is some(thousandths) { return Levy { name: name.word, thousandths } }
+  }
+
+  none
+}
+
+data Due { rates: List<Rate>, levy: Levy? }
+
+fn Due.tax(self) -> Int {
+  exact = cost_of(@rates) * (@levy?.thousandths else 0)
+  exact / 100_000 + if exact % 100_000 >= 50_000 { 1 } else { 0 }
+}
+
+// Returns each period that has come due.
+fn due_terms(deals: Map<Int, Deal>, regime: Regime?, today: Int) -> Map<Term, Due> {
+  var terms = Map<Term, Due>()
   for slot, deal in deals {
     var from = deal.start.day()
     if today < from { continue }
@@ -165,7 +199,8 @@ fn due_terms(deals: Map<Int, Deal>, today: Int) -> Map<Term, List<Rate>> {
       while not deal.renews_on(until) { until += 1 }
       (first, last) = (date_of(from), date_of(until - 1))
       term = Term { customer: deal.customer.id, agreement: "deal{slot}", first, last }
-      terms[term] = deal.rates(from, until)
+      levy = regime?.levy_on(max(from, deal.start.day()), slot, deal.customer)
+      terms[term] = Due { rates: deal.rates(from, until), levy }
       from = until
     }
   }
@@ -173,14 +208,27 @@ fn due_terms(deals: Map<Int, Deal>, today: Int) -> Map<Term, List<Rate>> {
   terms
 }
 
-fn agreements_text(deals: Map<Int, Deal>) -> Text {
-  var text = "firm Northwind\ncurrency EUR\n"
+fn taxed_line(name: TaxName?) -> Text { name.map(known => "taxed {known.word}\n") else "" }
+
+fn agreements_text(deals: Map<Int, Deal>, regime: Regime?) -> Text {
+  var text = "firm Northwind\n{taxed_line(regime?.firm)}currency EUR\n"
   for customer in Customer.all {
     // Once they have no agreements, Ann stays in the file and Bob is deleted from it.
     if customer is :bob and not deals.any((_, deal) => deal.customer is :bob) { continue }
     text.add("customer {customer.id} Someone\n")
+    if regime is some(taxes) { text.add(taxed_line(taxes.customers[Int(customer)])) }
     for slot, deal in deals {
-      if deal.customer == customer { text.add(deal.written(slot)) }
+      if deal.customer != customer { continue }
+      text.add(deal.written(slot))
+      if regime is some(taxes) { text.add(taxed_line(taxes.deals[slot])) }
+    }
+  }
+
+  taxes = regime else return text
+  for name in TaxName.all {
+    text.add("tax {name.word}\n")
+    for day, rate in taxes.rates_by_day(name) {
+      text.add("{date_of(day)} rate {rate / 1000}.{(rate % 1000).zero_pad(3)}\n")
     }
   }
 
@@ -206,35 +254,94 @@ fn term_of(document: Printed, item: Item) -> Term {
   }
 }
 
-// Each period that was billed wrongly gets one line, for the difference, and no other gets any.
-fn check_lines(issued: [Printed], earlier: [Printed], due: Map<Term, List<Rate>>) {
-  var expected = Map<Term, Int>(), lines = Map<Term, Int>()
-  for term, rates in due { expected[term] = cost_of(rates) }
-  for document in earlier {
-    for item in document.items {
-      expected.get_or_insert(term_of(document, item), 0) -= item.amount
-    }
-  }
+// Adds up the lines for each tax and rate, in the order in which they're to be shown.
+fn rows_of(items: [Item]) -> List<TaxRow> {
+  rows = items.group_by(item => item.levy).map((levy, group) => {
+    TaxRow { levy, amount: group.sum(item => item.amount), tax: group.sum(item => item.tax) }
+  })
 
-  expected.retain((_, amount) => amount != 0)
-  for document in issued {
-    for item in document.items {
-      expect not lines.has(term_of(document, item))
-      lines[term_of(document, item)] = item.amount
-    }
-  }
-
-  expect lines == expected
+  rows.sorted_by(row => (row.levy?.name else "~", row.levy?.thousandths else 0))
 }
 
-fn check_explanation(term: Term, item: Item, earlier: [Printed], due: Map<Term, List<Rate>>) {
+fn items_by_term(documents: [Printed]) -> Map<Term, List<Item>> {
+  var items = Map<Term, List<Item>>()
+  for document in documents {
+    for item in document.items { items.get_or_insert(term_of(document, item), []).push(item) }
+  }
+
+  items
+}
+
+// A period that was billed wrongly gets one line, for the difference. If its tax has changed, it
+// gets two, which both say so. No other period gets any.
+fn check_lines(issued: [Printed], earlier: [Printed], due: Map<Term, Due>) {
+  (lines, billed) = (items_by_term(issued), items_by_term(earlier))
+  for term in Set.of(due.keys() + billed.keys() + lines.keys()) {
+    standing = rows_of(billed.get(term) else []).filter(row => row.amount != 0 or row.tax != 0)
+    expect standing.size <= 1
+    nothing = TaxRow { levy: none, amount: 0, tax: 0 }
+    was = standing.first() else nothing
+    now = due.get(term).map(each => {
+      TaxRow { levy: each.levy, amount: cost_of(each.rates), tax: each.tax() }
+    }) else nothing
+
+    is_retaxed = was.amount > 0 and now.amount > 0 and was.levy != now.levy
+    expected: List<TaxRow> = if is_retaxed {
+      [now, TaxRow { levy: was.levy, amount: -was.amount, tax: -was.tax }]
+    } else if now.amount != was.amount {
+      levy = if now.amount > 0 { now.levy } else { was.levy }
+      [TaxRow { levy, amount: now.amount - was.amount, tax: now.tax - was.tax }]
+    } else {
+      []
+    }
+
+    items = lines.get(term) else []
+    expect items.flat_map(item => rows_of([item])) == expected
+    for item in items {
+      expect item.tax_change() == if is_retaxed { some((was.levy, now.levy)) } else { none }
+    }
+  }
+}
+
+fn check_foot(document: Printed) {
+  expect document.total == document.items.sum(item => item.amount + item.tax)
+  if document.items.all(item => item.levy is none) {
+    expect document.foot == []
+    return
+  }
+
+  sign = document.total.sign()
+  ["Subtotal", subtotal] = document.foot[0].words().list() else panic("it has no subtotal")
+  expect sign * read_cents(subtotal) == document.items.sum(item => item.amount)
+  rows = document.foot[1..].map(line => read_tax_row(line))
+  expect rows.map(row => TaxRow { levy: row.levy, amount: sign * row.amount, tax: sign * row.tax })
+    == rows_of(document.items)
+}
+
+fn check_return(issued: [Printed], from: Date, to: Date) {
+  lines = run_command("tax --from {from} --to {to}").stdout.lines().map(line => copy line)
+  items = issued.filter(each => from <= each.date <= to).flat_map(each => copy each.items)
+  if items.is_empty() {
+    expect lines == ["No documents from {from} to {to}."]
+    return
+  }
+
+  expect lines[..lines.size - 1].map(line => read_tax_row(line)) == rows_of(items)
+  ["Total", "tax", "EUR", total] = lines[lines.size - 1].words().list() else panic("no total")
+  expect read_cents(total) == items.sum(item => item.tax)
+}
+
+fn check_explanation(term: Term, item: Item, earlier: [Printed], due: Map<Term, Due>) {
   // The customer can work the amount out from the explanation alone.
   said = item.explanation()
   expect said.cost == if said.rates.is_empty() { 0 } else { cost_of(said.rates) }
   expect item.amount == said.cost - said.earlier.sum(pair => pair.1)
 
-  // And what it says is true, of each day and of each earlier document.
-  expect said.rates == (due.get(term) else [])
+  // And what it says is true, of each day and of each earlier document. After a change of tax,
+  // the days are only on the invoice, and the earlier documents only on the credit note.
+  is_retaxed = item.tax_change() is not none
+  expect said.rates
+    == if is_retaxed and item.amount < 0 { [] } else { due.get(term)?.rates else [] }
   var billed = List<(Text, Int)>()
   for document in earlier {
     for other in document.items {
@@ -242,7 +349,7 @@ fn check_explanation(term: Term, item: Item, earlier: [Printed], due: Map<Term, 
     }
   }
 
-  expect said.earlier.sorted() == billed.sorted()
+  expect said.earlier.sorted() == if is_retaxed and item.amount > 0 { [] } else { billed.sorted() }
 }
 
 // A preview shows each document with a rule below it, and then a summary.
@@ -295,9 +402,9 @@ fn issue(drafts: [Printed], deals: Map<Int, Deal>, today: Int, given: Consent) {
   })
 }
 
-fn run_and_compare(deals: Map<Int, Deal>, today: Int, given: Consent) {
+fn run_and_compare(deals: Map<Int, Deal>, regime: Regime?, today: Int, given: Consent) {
   (old_invoices, old_credit_notes) = (documents("INV"), documents("CRN"))
-  write_file("agreements.txt", agreements_text(deals))
+  write_file("agreements.txt", agreements_text(deals, regime))
   preview = run_command("preview --today {date_of(today)}")
   expect preview.exit_code == 0
   drafts = previewed(preview.stdout).map(text => read_document(text))
@@ -315,7 +422,7 @@ fn run_and_compare(deals: Map<Int, Deal>, today: Int, given: Consent) {
 
   issued = new_texts.map(text => read_document(text))
   earlier = (old_invoices + old_credit_notes).map(text => read_document(text))
-  due = due_terms(deals, today)
+  due = due_terms(deals, regime, today)
   check_lines(issued, earlier, due)
   for document in issued {
     for item in document.items {
@@ -323,7 +430,7 @@ fn run_and_compare(deals: Map<Int, Deal>, today: Int, given: Consent) {
     }
 
     expect document.date == date_of(today)
-    expect document.total == document.items.sum(item => item.amount)
+    check_foot(document)
     expect issued.count(other => {
       other.customer == document.customer and other.total.sign() == document.total.sign()
     }) == 1
@@ -331,8 +438,8 @@ fn run_and_compare(deals: Map<Int, Deal>, today: Int, given: Consent) {
 
   for customer in Customer.all {
     theirs = (earlier + issued).filter(document => document.customer == customer.id)
-    charges = due.filter_map((term, rates) => {
-      if term.customer == customer.id { cost_of(rates) } else { none }
+    charges = due.filter_map((term, each) => {
+      if term.customer == customer.id { cost_of(each.rates) + each.tax() } else { none }
     })
 
     expect theirs.sum(document => document.total) == charges.sum()
@@ -342,13 +449,13 @@ fn run_and_compare(deals: Map<Int, Deal>, today: Int, given: Consent) {
 // The bound keeps the last run before the simulated machine's own date.
 type Steps = List<Step> where it.size <= 12
 
-test "each line of each document matches a day-by-day model" (first: [Deal; 3], steps: Steps)
-    with scenarios {
-  set_time_limit(120s)
+// Each regime is in the file for two runs, and the last one stays.
+fn play(first: [Deal; 3], steps: Steps, regimes: [Regime?]) {
   scenarios.run(main.main, autostart: false, () => {
     var deals = Map<Int, Deal>(), today = first[0].start.day()
+    var run_days: List<Int> = [today]
     for slot, deal in first { deals[slot] = deal }
-    run_and_compare(deals, today, Consent {})
+    run_and_compare(deals, regimes[0], today, Consent {})
     for step in steps {
       for change in step.edits {
         match change {
@@ -361,7 +468,29 @@ test "each line of each document matches a day-by-day model" (first: [Deal; 3], 
       }
 
       today += step.days
-      run_and_compare(deals, today, step.consent)
+      run_and_compare(deals, regimes[min(run_days.size / 2, regimes.size - 1)], today, step.consent)
+      run_days.push(today)
+    }
+
+    issued = (documents("INV") + documents("CRN")).map(text => read_document(text))
+    middle = run_days[run_days.size / 2]
+    for (from, to) in [(run_days[0], middle), (middle + 1, today + 1), (0, today)] {
+      check_return(issued, date_of(from), date_of(to))
     }
   })
+}
+
+test "each line of each document matches a day-by-day model" (first: [Deal; 3], steps: Steps)
+    with scenarios {
+  set_time_limit(120s)
+  play(first, steps, [none])
+}
+
+test "so does each line's tax, each row and the return, as the taxes are edited" (
+  first: [Deal; 3],
+  steps: Steps,
+  regimes: [Regime?; 5],
+) with scenarios {
+  set_time_limit(120s)
+  play(first, steps, regimes)
 }

@@ -2,17 +2,53 @@
 import time { Date }
 
 // An amount is in cents, and is negative on a credit note. Both `first` and `last` are included.
-pub data Item { agreement: Text, first: Date, last: Date, amount: Int, reasons: List<Text> = [] }
+pub data Item {
+  agreement: Text,
+  first: Date,
+  last: Date,
+  amount: Int,
+  reasons: List<Text> = [],
+  levy: Levy? = none,
+  tax: Int = 0,
+}
 
-pub data Printed { label: Text, date: Date, customer: Text, items: List<Item>, total: Int }
+// A tax's name, and its rate in thousandths of a percent.
+pub data Levy { name: Text, thousandths: Int }
 
-fn read_cents(word: Str) -> Int {
+// `foot` has the lines between the items and the total.
+pub data Printed {
+  label: Text,
+  date: Date,
+  customer: Text,
+  items: List<Item>,
+  foot: List<Text>,
+  total: Int,
+}
+
+pub data TaxRow { levy: Levy?, amount: Int, tax: Int }
+
+pub fn read_cents(word: Str) -> Int {
   (whole, some(cents)) = word.cut('.') else panic("{word} has no cents")
   if cents.size != 2 { panic("{word} doesn't have two decimal places") }
   "{whole.replace(",", "")}{cents}".to_int() else panic("{word} isn't an amount")
 }
 
 fn read_date(word: Str) -> Date { Date.parse(word) else panic("{word} isn't a date") }
+
+fn read_levy(text: Str) -> Levy? {
+  if text is "none" | "No tax" { return none }
+  [name, "at", percent] = text.words().list() else panic("{text} isn't a tax")
+  (whole, fraction) = (percent.strip_suffix("%") else panic("{text} has no %")).cut('.')
+  if fraction is some(digits) { expect not digits.is_empty() and not digits.ends_with("0") }
+  thousandths = "{whole}{(fraction else "").pad_end(3, '0')}".to_int() else panic("not a rate")
+  Levy { name, thousandths }
+}
+
+pub fn read_tax_row(line: Str) -> TaxRow {
+  (levy, some(rest)) = line.cut_text(" on ") else panic("{line} isn't a row")
+  [amount, tax] = rest.words().list() else panic("{line} doesn't have two amounts")
+  TaxRow { levy: read_levy(levy), amount: read_cents(amount), tax: read_cents(tax) }
+}
 
 pub fn read_document(text: Str) -> Printed {
   [heading, parties, body, foot] = text.split_text("\n\n") else panic("it has four paragraphs")
@@ -25,7 +61,15 @@ pub fn read_document(text: Str) -> Printed {
   var items = List<Item>()
   for line in body.lines() {
     if line.strip_prefix("    ") is some(reason) {
-      items[items.size - 1].reasons.push(reason)
+      edit item = items[items.size - 1]
+      expect item.levy is none  // Nothing follows a line's tax.
+      if reason.cut_text(": ") is (levy, some(tax)) {
+        item.levy = read_levy(levy)
+        item.tax = sign * read_cents(tax)
+      } else {
+        item.reasons.push(reason)
+      }
+
       continue
     }
 
@@ -38,11 +82,13 @@ pub fn read_document(text: Str) -> Printed {
     })
   }
 
+  foot_lines = foot.lines()
   Printed {
     label,
     date: read_date(date),
     customer: last_word(parties),
     items,
+    foot: foot_lines[..foot_lines.size - 1].map(line => copy line),
     total: sign * read_cents(last_word(foot)),
   }
 }
@@ -54,11 +100,22 @@ pub data Rate { name: Text, price: Int = 0 }
 // label and the amount of each document that's said to have billed it.
 pub data Explanation { rates: List<Rate> = [], cost: Int, earlier: List<(Text, Int)> }
 
+const tax_change_prefix = "Its tax has changed from "
+
+// Returns the old tax and the new one, if the line says that it has changed.
+pub fn Item.tax_change(self) -> (Levy?, Levy?)? {
+  reason = try @reasons.first_where(reason => reason.starts_with(tax_change_prefix))
+  (was, some(now)) = reason.trim_prefix(tax_change_prefix).cut_text(" to ") else panic("no new tax")
+  (read_levy(was), read_levy(now))
+}
+
 // Fails the test unless the days that are listed make up the period.
 pub fn Item.explanation(self) -> Explanation {
   length = time.days_between(@first, @last) + 1
-  count = @reasons.find_where(reason => reason.starts_with("Already ")) else @reasons.size
-  earlier = @reasons[count..].map(reason => read_earlier(reason))
+  earlier_at = @reasons.find_where(reason => reason.starts_with("Already ")) else @reasons.size
+  earlier = @reasons[earlier_at..].map(reason => read_earlier(reason))
+  count = @reasons.find_where(reason => reason.starts_with(tax_change_prefix)) else earlier_at
+  if count == 0 and @tax_change() is not none { return Explanation { cost: 0, earlier } }
   if count == 1 {
     if @reasons[0] == "No such period is due under the current agreements, so it costs 0.00" {
       return Explanation { cost: 0, earlier }
