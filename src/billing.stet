@@ -103,6 +103,11 @@ pub data ImpossibleTotal { subject: Subject }
 // What's still to be invoiced to an account. It's negative if too much has been.
 data Difference { account: Account, amounts: Amounts }
 
+// An untaxed line has nowhere to keep any tax, so none may be owed on an untaxed account.
+spec fn fits_lines(differences: [Difference]) -> Bool {
+  every each in differences { each.account.rate is not none or each.amounts.tax == 0 }
+}
+
 spec fn owed(differences: [Difference], scope: Scope) -> Int {
   differences.sum(difference => scope.counts(difference.account, difference.amounts))
 }
@@ -181,6 +186,8 @@ fn next_document(
     difference.account.subject.customer == customer and kind_for(difference) == kind
   }
 
+  proved require fits_lines(differences)
+
   claim if succeeds {
     result.kind == kind and result.number == history.next_number(kind)
   }
@@ -236,6 +243,7 @@ fn find_differences(charges: [Charge], documents: [Document]) -> List<Difference
   }
 
   claim if is_each_period_settled(charges, documents) { result.is_empty() }
+  claim fits_lines(result)
 
   balances = find_balances(charges, documents)
 
@@ -246,9 +254,20 @@ fn find_differences(charges: [Charge], documents: [Document]) -> List<Difference
     }
   }
 
+  prove every account, amounts in balances { account.rate is not none or amounts.tax == 0 } by {
+    untaxed_has_no_tax(account, charges, documents)
+  }
+
   balances.entry_list()
     .filter(entry => entry.value != Amounts {})
     .map(entry => Difference { account: entry.key, amounts: entry.value })
+}
+
+proof fn untaxed_has_no_tax(account: Account, charges: [Charge], documents: [Document]) {
+  claim if account.rate is none {
+    charged(charges, :account(account, :tax)) == 0
+      and billed(documents, :account(account, :tax)) == 0
+  }
 }
 
 // Returns each account's charge, less what has been billed to it.

@@ -16,6 +16,7 @@ pub data Span { from: DayNumber, until: DayNumber, status: Status }
 
 // `spans` are the reasons for the amount, which is before tax. `rate` is none if it's untaxed.
 pub data Charge { subject: Subject, amount: Price, spans: List<Span>, rate: TaxRate?, tax: Price }
+  where rate is not none or tax == 0
 
 pub fn Charge.account(self) -> Account { Account { subject: @subject, rate: @rate } }
 
@@ -244,6 +245,8 @@ fn charges_under(agreement: Agreement, today: InputDate) -> List<Charge> {
 
     invariant every charge in charges {
       charge.amount.units == cost_of(agreement.changes, charge.subject.period)
+        and charge.rate == rate_of(agreement, charge.subject.period)
+        and charge.tax.units == taxes.tax_on(charge.amount.units, charge.rate)
     }
 
     charges.push(charge_for(agreement, period))
@@ -255,6 +258,16 @@ fn charges_under(agreement: Agreement, today: InputDate) -> List<Charge> {
         * cost_of(agreement.changes, subject.period)
   } by {
     sum_of_equal_charges(subject, charges, cost_of(agreement.changes, subject.period))
+  }
+
+  prove every account: Account {
+    every part: Part {
+      charged_to(account, part, charges)
+        == charges.count(charge => charge.subject == account.subject)
+          * amount_of(account, part, agreement)
+    }
+  } by {
+    sum_of_equal_amounts(account, part, charges, amount_of(account, part, agreement))
   }
 
   charges
@@ -274,6 +287,21 @@ proof fn sum_of_equal_charges(subject: Subject, charges: [Charge], cost: Int) {
 
   if not charges.is_empty() {
     sum_of_equal_charges(subject, charges[..charges.size - 1], cost)
+  }
+}
+
+proof fn sum_of_equal_amounts(account: Account, part: Part, charges: [Charge], cents: Int) {
+  require every charge in charges {
+    if charge.subject == account.subject {
+      cents == if charge.rate == account.rate { charge.amounts().cents(part) } else { 0 }
+    }
+  }
+
+  claim charged_to(account, part, charges)
+    == charges.count(charge => charge.subject == account.subject) * cents
+
+  if not charges.is_empty() {
+    sum_of_equal_amounts(account, part, charges[..charges.size - 1], cents)
   }
 }
 
