@@ -8,9 +8,9 @@ from decimal import Decimal
 CUSTOMERS = 2000
 
 
-def write_agreements(last_line):
+def write_agreements(last_line, taxes=""):
     with open("agreements.txt", "w") as file:
-        file.write("firm Northwind\ncurrency EUR\n")
+        file.write(f"firm Northwind\n{taxes}currency EUR\n")
         for number in range(CUSTOMERS):
             file.write(f"customer c{number} Customer {number}\nagreement web monthly\n")
             file.write(f"2010-01-31 start Basic at 999999999.99\n{last_line}\n")
@@ -40,3 +40,18 @@ assert run("issue") == "Nothing to issue through 2020-01-30.\n"
 
 with open("history.json") as file:
     assert len(json.load(file)["documents"]) == len(os.listdir("issued")) == 2 * CUSTOMERS
+
+# The firm backdates a tax at the highest rate, so all that stands is credited and invoiced afresh.
+write_agreements("2019-01-31 cancel", "taxed VAT\ntax VAT\n2010-01-01 rate 100\n")
+assert (
+    f"Issued 2,000 invoices for EUR {total(2 * 108)} and 2,000 credit notes for EUR {total(108)}."
+    in run("issue", "--allow-old")
+)
+assert run("issue") == "Nothing to issue through 2020-01-30.\n"
+
+tax_return = run("tax", "--from", "2020-01-01", "--to", "2020-03-31")
+assert [" ".join(line.split()) for line in tax_return.splitlines()] == [
+    f"VAT at 100% on {total(108)} {total(108)}",
+    "No tax on 0.00 0.00",
+    f"Total tax EUR {total(108)}",
+]
