@@ -2,7 +2,7 @@
 
 `invoices` bills subscriptions from a hand-edited file. Each run works out what should have been
 charged through today, compares that with what it has issued, and closes the gap with numbered
-invoices and credit notes.
+invoices and credit notes. It can charge tax, and add that up for the return.
 
 Build it with `stet build -o tmp/invoices`, and put that file on your PATH.
 
@@ -60,7 +60,7 @@ Total credited                                                 EUR 74.34
 ```
 
 `history.json` is the record of what's been issued. Back it up, and don't edit it or the files in
-`issued/`, since both commands stop if those disagree. If you know that it's a document's file that
+`issued/`, since every command stops if those disagree. If you know that it's a document's file that
 was changed, delete that file, and `issue` writes it again. The exit code is 0 if all went well, 1
 if the run was refused or failed, and 2 for a wrong command line. A run that failed may still have
 issued its documents, so run it again, and send those that either run names.
@@ -78,13 +78,16 @@ issued its documents, so run it again, and send those that either run names.
 | `DATE change PLAN at PRICE` | A new plan or price. During a pause, it takes effect on resuming. |
 | `DATE pause`, `DATE resume` | Paused days are free. |
 | `DATE cancel` | Ends the agreement. No line may be dated after it. |
+| `tax NAME` | A heading for a tax's rates, with a one-word name. It may be below the lines that use it. |
+| `DATE rate PERCENT` | The tax's rate from that day, from 0 to 100, with at most three decimals. |
+| `taxed NAME` | The tax for the firm, customer or agreement just above. |
 
 - A date is the first day on which its line applies, so `2026-04-01 cancel` makes March 31 the last
   day that's charged. Dated lines may be in any order.
 - Indentation means nothing. A `#` begins a comment at the start of a line, or between spaces.
-- A `firm`, `customer` or `address` line can't have a comment, and a lone `#` on one stops both
-  commands. Write `Suite #4`, or put the comment on a line of its own. A `#` that touches a word is
-  printed with the rest of the line, so `#late payer` would be too.
+- A `firm`, `customer` or `address` line can't have a comment, and a lone `#` on one stops `issue`
+  and `preview`. Write `Suite #4`, or put the comment on a line of its own. A `#` that touches a
+  word is printed with the rest of the line, so `#late payer` would be too.
 - Periods are billed in advance. One costs the average of its days' prices, to the nearest cent.
 - The file describes the past too. Editing an old price corrects every period billed at it, so for a
   price rise, add a `change`. To go from monthly to yearly, cancel and start a new agreement.
@@ -97,17 +100,69 @@ issued its documents, so run it again, and send those that either run names.
 - Neither option stands in for the other, or changes what's issued. `preview` needs neither, and
   gives the same warnings on standard error.
 
+## Tax
+```text
+firm Northwind Hosting
+  taxed VAT
+currency EUR
+
+tax VAT
+  2026-01-01 rate 20
+tax Export
+  2026-01-01 rate 0
+
+customer acme Acme Ltd
+  agreement web monthly
+    2025-12-05 start Basic hosting at 30.00
+
+customer bo Bo's Bakery
+  taxed Export
+  agreement web monthly
+    2026-01-05 start Basic hosting at 50.00
+```
+
+- An agreement's own `taxed` outranks its customer's, which outranks the firm's. Once any tax is
+  defined, every agreement needs one of the three. For exempt sales, use a tax whose rate is 0.
+- Prices exclude tax. A whole period takes the rate of the day on which it comes due, whenever it's
+  invoiced. Before its tax's first rate it's untaxed, so registering leaves the past alone.
+- A period's tax is its cost times its rate, and half a cent rounds up.
+- For a new rate, add a `rate` line. Editing an old one, or a `taxed` line, changes the past: each
+  period that it affects is credited with its old tax, and invoiced afresh.
+- A taxed line ends with its tax, such as `VAT at 20%: 6.00`. Its document has a subtotal and a row
+  for each rate, and its total includes the tax.
+
+After `invoices issue --today 2026-01-05`, `invoices tax --from 2026-01-01 --to 2026-03-31` prints:
+
+```text
+Export at 0% on 50.00                                               0.00
+VAT at 20% on 30.00                                                 6.00
+No tax on 30.00                                                     0.00
+Total tax                                                       EUR 6.00
+```
+
+That's the invoices minus the credit notes that are dated in the range, with both ends included. The
+command doesn't read the agreements, and changes nothing.
+
 ## What's proved, and what's tested
 Proved, for every input:
 - Whenever the history is saved, and whenever `issue` succeeds, each period's invoices minus credit
   notes equal what the agreements that were read say it costs, to the cent. That's nothing if the
   period isn't due by the run's date, which is `--today` or else the machine's. So each customer's
   total is right too, and no period is credited more than it was invoiced.
+- At those same times, each period's tax invoiced minus tax credited is its rate on its cost, to the
+  nearest cent, and nothing stays billed under any other tax or rate. Its rate is the latest one
+  that its tax has by the day on which it comes due.
+- In a history that's saved, no period has been credited more, in cost or in tax, under a name and
+  rate than it was invoiced under them.
+- The rows of a return have each tax and rate at most once, with just what the invoices minus the
+  credit notes in its range have under it. So the rows for adjoining ranges add up to those for the
+  whole. A document's rows add up its own lines in the same way.
 - If the history that was loaded is already right, it isn't saved again.
 - A history that's saved begins with all the documents that were loaded, unchanged. Invoices and
   credit notes are each numbered 1, 2, 3 and so on.
 - Each new document has the run's date, the firm's name, address and currency, and the name and
-  address of its customer, if they're still in the file. Its total is the sum of its lines.
+  address of its customer, if they're still in the file. Its total is the sum of its lines and
+  their tax.
 - Nothing is issued for a date after the machine's or before the latest document's. An agreement
   that's missing from the file is only credited with `--credit-removed`. Any other only gets an old
   line with `--allow-old`. The documents that are saved are worked out without those options.
@@ -120,13 +175,15 @@ Proved, for every input:
   dearest day's price, or less than its cheapest.
 - The runs of days from which an explanation is written make up the period, and each has the plan,
   pause or cancellation that applied on those days.
-- A preview writes no file. `issue` only writes the documents' files from a history that it has just
-  loaded or saved, and never replaces one.
+- A preview or a return writes no file, and a return doesn't load the agreements. `issue` only
+  writes the documents' files from a history that it has just loaded or saved, and never replaces
+  one.
 
 The proofs stop at text and at the disk. They begin with each line of the agreements already read,
 and end with documents that haven't been laid out yet. So these are only tested:
 - Reading the agreements' lines, accepting the right ones and refusing the rest, such as an id
-  that's used twice.
+  that's used twice. That includes reading the rates, and finding the `taxed` line that covers each
+  agreement.
 - That a name or an address is printed whole, or else its line is refused.
 - That a run goes ahead if it has the options that it needs, and what the warnings name.
 - That a quarter is three months and a year twelve. The proofs take that from the code's own table.
@@ -134,13 +191,17 @@ and end with documents that haven't been laid out yet. So these are only tested:
   with a day-by-day model. They also check each explanation: its days make up the period at the
   model's prices, it names just the earlier documents for that period, and its cost, less those, is
   the line's amount.
+- The tax that's printed on each line, that a change of tax gets two lines which both say why, which
+  rows are shown and in what order, and a return's text and its `Total tax`. The same model checks
+  those while the taxes are edited.
+- That a folder from before there was tax still opens, and its documents count as untaxed.
 - That a preview shows what a run issues, and that a run gives a customer at most one invoice and
   one credit note.
 - That a saved history reaches the disk and is accepted again, and so that a rerun issues nothing.
 - That a kill, a power cut, a failing disk or a second run at once loses and repeats nothing.
 - That each document is named in some run's output, even if runs fail or are cut off.
 - The machine's local date, the other refusals in NOTES.md, and a run of 2,000 customers with ten
-  years to catch up on.
+  years to catch up on, which is then all taxed and added up for a return.
 
 Checked on each run:
 - `history.json` matches its checksum, and its numbers are in sequence.
