@@ -1,10 +1,7 @@
 # Notes
 
 ## Open questions
-- Should a tax, or a `taxed` line, be able to end on a date? Neither can, so editing a `taxed` line
-  bills the agreement's whole past again under the new tax, and only old lines stop that run. A
-  customer who moves abroad needs a new agreement. A firm that deregisters can add a rate of 0, but
-  its documents then still name the tax.
+None.
 
 ## Rules that must always hold
 1. After a run, my invoices minus my credit notes equal what my agreements now say, to the cent,
@@ -17,7 +14,7 @@
    cancelled. A whole period at one price costs exactly that price, before tax.
 6. No number is used twice or skipped.
 7. A preview changes nothing, and shows just what a run would issue.
-8. A name or an address is printed whole, or the run is refused.
+8. A name, an address or a line of payment details is printed whole, or the run is refused.
 9. No run invoices or credits a period that ended more than 180 days before its date, unless it was
    given the option that allows it.
 10. `--allow-old` and `--credit-removed` only decide whether a run goes ahead, never what it issues.
@@ -27,6 +24,9 @@
     invoiced.
 13. The return equals the issued documents, so returns for adjoining ranges add up to the return for
     the whole. Asking for it changes nothing.
+14. An invoice's due date is its own date plus its customer's terms, which are their own or else the
+    firm's. With no terms it has no due date, and a credit note never has one.
+15. Terms and payment details never change an amount.
 
 ## Other rules
 - A period is billed in advance, and changes already entered for later in that period count at once.
@@ -40,7 +40,9 @@
 - A run gives each customer at most one invoice and one credit note, with a line for each period.
   The two are never netted against each other.
 - A period that costs nothing, or whose cost and tax haven't changed, gets no line. So a new name,
-  address or plan name alone issues nothing.
+  address or plan name alone issues nothing, and nor do new terms or payment details.
+- An invoice keeps the due date and the payment details that it was issued with, even if its file is
+  written again. One that corrects or replaces an earlier invoice is due from its own date.
 - An agreement's first period comes due on the day that it starts. A later one comes due on its
   first day, even if it begins with a pause.
 - Half a cent rounds up, once for each period's cost, and once for the tax on that cost. So a row's
@@ -52,7 +54,11 @@
   costs nothing, there's only the credit, which is explained by that.
 - A tax's name is matched exactly, so `VAT` isn't `vat`. A `taxed` line has to name a tax even if it
   covers no agreement, and an agreement needs one even if it ended before any tax began.
+- Neither a tax nor a `taxed` line has an end date. A firm that deregisters can add a rate of 0, but
+  its documents then still name the tax.
 - A `tax` heading ends the customer above it, so an `agreement` can't come next.
+- A customer's `terms` go above their first agreement. `currency` isn't a heading, so a `terms` or a
+  `pay` after it is still under the heading above. DAYS may have leading zeros.
 - The return goes by each document's date, and not its periods'. It ignores `--today`, and counts a
   document whose file is missing. Documents from before there was tax count as untaxed.
 - Of two lines with the same date, the lower one comes second. A `start` and a `cancel` on one day
