@@ -46,10 +46,16 @@ pub data Agreement {
 // The firm or a customer, as a document shows it.
 pub data Party { name: Text, address: List<Text> = [] }
 
+// The calendar days from an invoice's date to its due date.
+pub type Terms = Int where 0 <= it <= 365
+
 // The whole file of agreements. `customers` is keyed by id, and has every agreement's customer.
+// `customer_terms` has just the customers with terms of their own.
 pub data Book {
   firm: Party,
   currency: Text,
   customers: Map<Text, Party>,
   agreements: List<Agreement>,
+  firm_terms: Terms?,
+  customer_terms: Map<Text, Terms>,
 }

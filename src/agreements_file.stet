@@ -3,8 +3,8 @@
 import time { Date }
 import unicode
 import ./agreements {
-  Agreement, Book, Change, Money, Party, Percent, Plan, Price, RateChange, Status, Tax, Thousandths,
-  max_price, status_on,
+  Agreement, Book, Change, Money, Party, Percent, Plan, Price, RateChange, Status, Tax, Terms,
+  Thousandths, max_price, status_on,
 }
 import ./calendar { Frequency, InputDate, Schedule }
 
@@ -42,6 +42,8 @@ type Parser {
   drafts: List<Draft> = [],
   taxes: Map<Text, TaxDraft> = Map(),
   taxed: Map<Section, Taxed> = Map(),
+  firm_terms: Terms? = none,
+  customer_terms: Map<Text, Terms> = Map(),
 }
 
 pub fn parse(text: Str) -> Book {
@@ -56,7 +58,14 @@ pub fn parse(text: Str) -> Book {
     else fail Mistake { line: none, message: "it needs a line such as `currency EUR`" }
   parser.check_taxes()
   finished = parser.drafts.map(draft => finish(draft, parser.tax_for(draft)))
-  Book { firm, currency, customers: parser.customers, agreements: finished }
+  Book {
+    firm,
+    currency,
+    customers: parser.customers,
+    agreements: finished,
+    firm_terms: parser.firm_terms,
+    customer_terms: parser.customer_terms,
+  }
 }
 
 fn Parser.mistake(self, message: Str) -> Mistake { Mistake { line: @line, message } }
@@ -87,12 +96,14 @@ fn Parser.read_line(edit self, line: Str) {
     "currency" => @read_currency(rest)
     "customer" => @read_customer(rest)
     "address" => @read_address(rest)
+    "terms" => @read_terms(rest)
     "agreement" => @read_agreement(rest)
     "tax" => @read_tax(rest)
     "taxed" => @read_taxed(rest)
     _ if keyword[0].is_digit() => @read_dated_line(@read_date(keyword), rest)
-    else =>
-      fail @mistake("expected firm, currency, customer, address, agreement, tax, taxed or a date")
+    else => fail @mistake(
+      "expected firm, currency, customer, address, terms, agreement, tax, taxed or a date"
+    )
   }
 }
 
@@ -126,6 +137,23 @@ fn Parser.read_address(edit self, words: [Str]) {
     :customer(id) => @customers[id].address.push(words.join(" "))
     :top | :agreement(_, _) | :tax(_) =>
       fail @mistake("an address goes right under the firm or a customer")
+  }
+}
+
+fn Parser.read_terms(edit self, words: [Str]) {
+  [word] = words else fail @mistake("expected `terms DAYS`, such as `terms 30`")
+  days = read_days(word) else fail @mistake("{word} isn't a number of days from 0 to 365")
+  match @section {
+    :firm => {
+      if @firm_terms is not none { fail @mistake("the firm already has terms") }
+      @firm_terms = days
+    }
+    :customer(id) => {
+      if @customer_terms.has(id) { fail @mistake("{id} already has terms") }
+      @customer_terms[id] = days
+    }
+    :top | :agreement(_, _) | :tax(_) =>
+      fail @mistake("`terms` goes right under the firm or a customer")
   }
 }
 
@@ -223,6 +251,8 @@ fn Parser.read_plan(self, words: [Str]) -> Plan {
   price = read_price(word) else fail @mistake("{word} isn't a price from 0.00 to {max_price}")
   Plan { name: words[..words.size - 2].join(" "), price }
 }
+
+fn read_days(word: Str) -> Terms? { Terms.of(try word.parse_digits(10)) }
 
 fn read_price(word: Str) -> Price? { Price.of(try read_decimal<Money>(word)) }
 

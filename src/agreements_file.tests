@@ -128,7 +128,7 @@ test "any other line may end with a comment" {
 }
 
 test "a damaged file is read or refused, without a panic" (position: u16, new_byte: u8?) {
-  for text in [sample, taxed_sample] {
+  for text in [sample, taxed_sample, payment_sample] {
     var bytes = copy text.bytes
     index = Int(position) % bytes.size
     if new_byte is some(byte) { bytes[index] = byte } else { bytes.truncate(index) }
@@ -212,4 +212,54 @@ test "a `taxed` that's unknown, repeated, out of place or missing is refused" {
     == "3: `taxed` goes under the firm, a customer or an agreement"
   expect mistake_after_start("customer bo Bo\ntaxed VAT\n{vat}")
     == "4: the agreement, its customer or the firm needs a line `taxed NAME`"
+}
+
+const payment_sample = """
+  firm Northwind
+    terms 30  # the usual
+    address 1 Quay Street
+  currency EUR
+  customer a A Ltd
+    agreement web monthly
+      2026-01-05 start Basic at 10
+  customer b B Inc
+    address Leeds
+    terms 0
+    agreement web monthly
+      2026-01-05 start Basic at 10
+  """
+
+test "the firm and each customer may have terms" {
+  book = parse(payment_sample)
+  expect book.firm_terms == 30 and book.customer_terms.keys() == ["b"]
+  expect book.customer_terms["b"] == 0
+  expect parse(sample).firm_terms is none
+}
+
+test "terms are any number of days up to 365, even with leading zeros or after the currency" {
+  zeros = each("", "0", "0".repeat(30))
+  for days in 0..=365 {
+    expect parse("firm N\ncurrency EUR\nterms {zeros}{days}").firm_terms == days
+  }
+}
+
+test "any other terms are refused" {
+  owner = each("firm N", "customer a A")
+  for days in [
+    "366", "-1", "-0", "+30", "30.0", "1e2", "3_0", "30d", "٣٠", "18446744073709551646",
+  ] {
+    expect mistake_in("{owner}\nterms {days}") == "2: {days} isn't a number of days from 0 to 365"
+  }
+
+  expect mistake_in("{owner}\n{each("terms", "terms # 30", "terms 30 days")}")
+    == "2: expected `terms DAYS`, such as `terms 30`"
+}
+
+test "terms that are repeated or out of place are refused" {
+  twice = "terms 0\naddress Leeds\nterms {each(0, 30)}"
+  expect mistake_in("firm N\n{twice}") == "4: the firm already has terms"
+  expect mistake_in("customer a A\n{twice}") == "4: a already has terms"
+  for above in ["\n\n", "firm N\ntax VAT\n", "customer a A\nagreement web monthly\n"] {
+    expect mistake_in("{above}terms 30") == "3: `terms` goes right under the firm or a customer"
+  }
 }
