@@ -118,7 +118,7 @@ spec fn total_of(balances: Map<Account, Amounts>, scope: Scope) -> Int {
 
 // Adds to the history what has to be issued: for each customer, at most one invoice and one credit
 // note, with a line for each period that's wrong.
-fn settle(edit history: History, charges: [Charge], book: Book, today: Date) {
+fn settle(edit history: History, charges: [Charge], book: Book, today: InputDate) {
   claim (old history.documents).is_prefix_of(history.documents)
   claim if succeeds { is_settled(charges, history.documents) }
 
@@ -180,7 +180,7 @@ fn next_document(
   differences: [Difference],
   reasons: Reasons,
   book: Book,
-  today: Date,
+  today: InputDate,
 ) -> Document {
   proved require every difference in differences {
     difference.account.subject.customer == customer and kind_for(difference) == kind
@@ -210,6 +210,8 @@ fn next_document(
     recipient: recipient(customer, book, history),
     lines: [],
   }
+
+  if kind is :invoice { document.due_date = due_date(customer, book, today) }
 
   for at, difference in differences {
     invariant every scope: Scope {
@@ -329,6 +331,11 @@ fn document_key(difference: Difference) -> (Text, Kind) {
 
 fn kind_for(difference: Difference) -> Kind {
   if difference.amounts.cost > 0 { :invoice } else { :credit_note }
+}
+
+fn due_date(customer: Str, book: Book, today: InputDate) -> Date? {
+  terms = try (book.customer_terms.get(customer) else book.firm_terms)
+  today.plus_days(terms) else panic("a year after any InputDate is still in the calendar")
 }
 
 // A customer who's gone from the agreements is credited at their last known address.

@@ -30,6 +30,7 @@ pub fn Line.rate(self) -> TaxRate? { @tax?.rate }
 pub fn Line.amounts(self) -> Amounts { Amounts { cost: @amount, tax: @tax?.amount else 0 } }
 
 // A document holds all that it shows, so that no later edit of the agreements can change it.
+// A `due_date` that's none isn't saved, so an older history still matches its checksum.
 pub data Document {
   kind: Kind,
   number: Int,
@@ -39,6 +40,7 @@ pub data Document {
   customer: Text,
   recipient: Party,
   lines: List<Line>,
+  due_date: Date? = none,
 }
 
 pub fn Document.label(self) -> Text { "{@kind.prefix}-{@number.zero_pad(6)}" }

@@ -31,7 +31,9 @@ pub fn document(document: Document) -> Text {
     :credit_note => "Total credited"
   }
 
-  text + columns(label, "{document.currency} {money(document.total())}")
+  text.add(columns(label, "{document.currency} {money(document.total())}"))
+  if document.due_date is some(date) { text.add("\nPayment is due by {date}.\n") }
+  text
 }
 
 pub fn tax_return(documents: [Document], from: Date, to: Date) -> Text {
