@@ -58,4 +58,5 @@ pub data Book {
   agreements: List<Agreement>,
   firm_terms: Terms?,
   customer_terms: Map<Text, Terms>,
+  payment_details: List<Text>,
 }

@@ -44,6 +44,7 @@ type Parser {
   taxed: Map<Section, Taxed> = Map(),
   firm_terms: Terms? = none,
   customer_terms: Map<Text, Terms> = Map(),
+  payment_details: List<Text> = [],
 }
 
 pub fn parse(text: Str) -> Book {
@@ -65,6 +66,7 @@ pub fn parse(text: Str) -> Book {
     agreements: finished,
     firm_terms: parser.firm_terms,
     customer_terms: parser.customer_terms,
+    payment_details: parser.payment_details,
   }
 }
 
@@ -83,9 +85,10 @@ fn Parser.read_line(edit self, line: Str) {
   // A # inside a line only begins a comment if it stands alone, so that "Suite #4" is an address.
   // What follows it in "Suite # 4" may be part of the address, or a remark that mustn't be printed.
   comment = words.find("#")
-  if comment is not none and keyword is "firm" | "customer" | "address" {
+  if comment is not none and keyword is "firm" | "customer" | "address" | "pay" {
+    place = if keyword == "pay" { "payment details" } else { "a name or an address" }
     fail @mistake(
-      "a lone # can't be in a name or an address, "
+      "a lone # can't be in {place}, "
         + "so write `#4` with no space, or put the comment on a line of its own"
     )
   }
@@ -97,12 +100,13 @@ fn Parser.read_line(edit self, line: Str) {
     "customer" => @read_customer(rest)
     "address" => @read_address(rest)
     "terms" => @read_terms(rest)
+    "pay" => @read_pay(rest)
     "agreement" => @read_agreement(rest)
     "tax" => @read_tax(rest)
     "taxed" => @read_taxed(rest)
     _ if keyword[0].is_digit() => @read_dated_line(@read_date(keyword), rest)
     else => fail @mistake(
-      "expected firm, currency, customer, address, terms, agreement, tax, taxed or a date"
+      "expected firm, currency, customer, address, terms, pay, agreement, tax, taxed or a date"
     )
   }
 }
@@ -155,6 +159,12 @@ fn Parser.read_terms(edit self, words: [Str]) {
     :top | :agreement(_, _) | :tax(_) =>
       fail @mistake("`terms` goes right under the firm or a customer")
   }
+}
+
+fn Parser.read_pay(edit self, words: [Str]) {
+  if words.is_empty() { fail @mistake("expected `pay TEXT`") }
+  if @section is not :firm { fail @mistake("`pay` goes under the firm") }
+  @payment_details.push(words.join(" "))
 }
 
 fn Parser.read_agreement(edit self, words: [Str]) {

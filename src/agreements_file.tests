@@ -217,8 +217,11 @@ test "a `taxed` that's unknown, repeated, out of place or missing is refused" {
 const payment_sample = """
   firm Northwind
     terms 30  # the usual
+    pay Quay   Bank
     address 1 Quay Street
+    pay Account #4417
   currency EUR
+    pay Quay Bank
   customer a A Ltd
     agreement web monthly
       2026-01-05 start Basic at 10
@@ -261,5 +264,27 @@ test "terms that are repeated or out of place are refused" {
   expect mistake_in("customer a A\n{twice}") == "4: a already has terms"
   for above in ["\n\n", "firm N\ntax VAT\n", "customer a A\nagreement web monthly\n"] {
     expect mistake_in("{above}terms 30") == "3: `terms` goes right under the firm or a customer"
+  }
+}
+
+test "payment details are kept in the order written, apart from the address" {
+  book = parse(payment_sample)
+  expect book.payment_details == ["Quay Bank", "Account #4417", "Quay Bank"]
+  expect book.firm.address == ["1 Quay Street"]
+}
+
+test "a `pay` that's empty, has a lone # or is out of place is refused" {
+  expect mistake_in("firm N\n{each("pay", "pay \t\u{a0}")}") == "2: expected `pay TEXT`"
+  for rest in ["#", "# 4417", "Account # 4417", "Account #"] {
+    expect mistake_in("firm N\npay {rest}").starts_with("2: a lone # can't be in payment details, ")
+  }
+
+  for above in [
+    "\n",
+    "firm N\ncustomer a A",
+    "firm N\ntax VAT",
+    "customer a A\nagreement b yearly",
+  ] {
+    expect mistake_in("{above}\npay Quay Bank") == "3: `pay` goes under the firm"
   }
 }

@@ -211,7 +211,10 @@ fn next_document(
     lines: [],
   }
 
-  if kind is :invoice { document.due_date = due_date(customer, book, today) }
+  if kind is :invoice {
+    document.due_date = due_date(customer, book, today)
+    if not book.payment_details.is_empty() { document.payment_details = book.payment_details }
+  }
 
   for at, difference in differences {
     invariant every scope: Scope {

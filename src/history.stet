@@ -30,7 +30,8 @@ pub fn Line.rate(self) -> TaxRate? { @tax?.rate }
 pub fn Line.amounts(self) -> Amounts { Amounts { cost: @amount, tax: @tax?.amount else 0 } }
 
 // A document holds all that it shows, so that no later edit of the agreements can change it.
-// A `due_date` that's none isn't saved, so an older history still matches its checksum.
+// The last two fields are none if there's nothing to show. A none isn't saved, as an empty list
+// would be, so a history from before there were those fields still matches its checksum.
 pub data Document {
   kind: Kind,
   number: Int,
@@ -41,6 +42,7 @@ pub data Document {
   recipient: Party,
   lines: List<Line>,
   due_date: Date? = none,
+  payment_details: List<Text>? = none,
 }
 
 pub fn Document.label(self) -> Text { "{@kind.prefix}-{@number.zero_pad(6)}" }

@@ -419,7 +419,7 @@ table Piece   | spelling: Str | is_space: Bool {
 
 type Pieces = List<Piece> where it.size <= 8
 
-test "any name or address is printed whole, or else its line is refused" (
+test "any name, address or payment detail is printed whole, or else its line is refused" (
   left: Pieces,
   right: Pieces,
 ) with scenarios {
@@ -427,8 +427,8 @@ test "any name or address is printed whole, or else its line is refused" (
   pieces = left + [Piece.hash] + right
   spaced = pieces.map(piece => if piece.is_space { " " } else { piece.spelling }).join("")
   words = spaced.words().list()
-  for at in 0..4 {
-    var written: List<Text> = ["Firm", "Here", "Customer", "There"]
+  for at in 0..5 {
+    var written: List<Text> = ["Firm", "Here", "Bank", "Customer", "There"]
     var shown = copy written
     written[at] = pieces.map(piece => piece.spelling).join("")
     shown[at] = words.join(" ")
@@ -438,8 +438,9 @@ test "any name or address is printed whole, or else its line is refused" (
         """
           firm {written[0]}
           address {written[1]}
-          customer a {written[2]}
-          address {written[3]}
+          pay {written[2]}
+          customer a {written[3]}
+          address {written[4]}
           currency EUR
           agreement web monthly
           2020-04-01 start Basic at 30
@@ -448,7 +449,8 @@ test "any name or address is printed whole, or else its line is refused" (
       result = run_command("issue --today 2020-04-01")
       if read_file("issued/INV-000001.txt") is some(invoice) {
         expect invoice.split_text("\n\n")[1]
-          == "From: {shown[0]}\n      {shown[1]}\nTo:   {shown[2]}\n      {shown[3]}\nRef:  a"
+          == "From: {shown[0]}\n      {shown[1]}\nTo:   {shown[3]}\n      {shown[4]}\nRef:  a"
+        expect invoice.ends_with(" EUR 30.00\n\nPay:  {shown[2]}\n")
       } else {
         expect result.stderr.starts_with("invoices: agreements.txt:{at + 1}: ")
       }

@@ -6,6 +6,67 @@ fn with_agreements(text: Str, scene: fn()) {
   scenarios.run(main.main, autostart: false, files: [("agreements.txt", text)], scene)
 }
 
+test "a customer's terms outrank the firm's, and the payment details follow the due date"
+    with scenarios {
+  text = """
+    firm Northwind
+      terms 30 # the usual
+      pay Quay Bank, Bristol
+      address 1 Quay Street
+      pay Account #4417
+    currency EUR
+    customer a A Ltd
+      agreement web monthly
+        2026-01-05 start Basic at 30.00
+    customer b B Inc
+      terms 0
+      agreement web monthly
+        2026-01-05 start Basic at 30.00
+
+    """
+  with_agreements(text, () => {
+    expect run_command("preview --today 2026-01-31") == CommandResult {
+      stdout: """
+        Invoice INV-000001                                            2026-01-31
+
+        From: Northwind
+              1 Quay Street
+        To:   A Ltd
+        Ref:  a
+
+        web, 2026-01-05 to 2026-02-04                                      30.00
+            Basic at 30.00, for the whole period
+
+        Total due                                                      EUR 30.00
+
+        Payment is due by 2026-03-02.
+        Pay:  Quay Bank, Bristol
+              Account #4417
+        ------------------------------------------------------------------------
+        Invoice INV-000002                                            2026-01-31
+
+        From: Northwind
+              1 Quay Street
+        To:   B Inc
+        Ref:  b
+
+        web, 2026-01-05 to 2026-02-04                                      30.00
+            Basic at 30.00, for the whole period
+
+        Total due                                                      EUR 30.00
+
+        Payment is due by 2026-01-31.
+        Pay:  Quay Bank, Bristol
+              Account #4417
+        ------------------------------------------------------------------------
+        Would issue 2 invoices for EUR 60.00.
+        This is a preview, and nothing has been issued.
+
+        """,
+    }
+  })
+}
+
 test "an invoice is due from its own date, and only if its customer has terms" with scenarios {
   text = """
     firm Northwind
@@ -66,6 +127,121 @@ test "an invoice is due from its own date, and only if its customer has terms" w
   })
 }
 
+test "payment details are shown with or without a due date" with scenarios {
+  text = """
+    firm Northwind
+      pay By transfer to account 4417
+    currency EUR
+    customer a A Ltd
+      agreement web monthly
+        2026-01-05 start Basic at 30.00
+    customer b B Inc
+      terms 365
+      agreement web monthly
+        2026-01-05 start Basic at 30.00
+
+    """
+  with_agreements(text, () => {
+    expect run_command("preview --today 2026-01-05") == CommandResult {
+      stdout: """
+        Invoice INV-000001                                            2026-01-05
+
+        From: Northwind
+        To:   A Ltd
+        Ref:  a
+
+        web, 2026-01-05 to 2026-02-04                                      30.00
+            Basic at 30.00, for the whole period
+
+        Total due                                                      EUR 30.00
+
+        Pay:  By transfer to account 4417
+        ------------------------------------------------------------------------
+        Invoice INV-000002                                            2026-01-05
+
+        From: Northwind
+        To:   B Inc
+        Ref:  b
+
+        web, 2026-01-05 to 2026-02-04                                      30.00
+            Basic at 30.00, for the whole period
+
+        Total due                                                      EUR 30.00
+
+        Payment is due by 2027-01-05.
+        Pay:  By transfer to account 4417
+        ------------------------------------------------------------------------
+        Would issue 2 invoices for EUR 60.00.
+        This is a preview, and nothing has been issued.
+
+        """,
+    }
+  })
+}
+
+test "a credit note shows neither, and nor does the terminal" with scenarios {
+  text = """
+    firm Northwind
+      terms 30
+      pay Account 4417
+    currency EUR
+    customer a A Ltd
+      agreement web monthly
+        2026-01-05 start Basic at 30.00
+
+    """
+  with_agreements(text, () => {
+    expect run_command("issue --today 2026-01-05") == CommandResult {
+      stdout: """
+        INV-000001  A Ltd                                                  30.00
+        Issued 1 invoice for EUR 30.00. The files are in issued/.
+
+        """,
+    }
+
+    write_file(
+      "agreements.txt",
+      text
+        + "    2026-01-20 cancel\n  agreement desk monthly\n    2026-01-20 start Desk at 50.00\n",
+    )
+    expect run_command("preview --today 2026-01-20") == CommandResult {
+      stdout: """
+        Credit note CRN-000001                                        2026-01-20
+
+        From: Northwind
+        To:   A Ltd
+        Ref:  a
+
+        web, 2026-01-05 to 2026-02-04                                      15.48
+            Basic at 30.00, for 15 of 31 days (2026-01-05 to 2026-01-19)
+            Cancelled, for 16 of 31 days (2026-01-20 to 2026-02-04)
+            By the day, the period costs 14.52
+            Already invoiced 30.00 on INV-000001
+
+        Total credited                                                 EUR 15.48
+        ------------------------------------------------------------------------
+        Invoice INV-000002                                            2026-01-20
+
+        From: Northwind
+        To:   A Ltd
+        Ref:  a
+
+        desk, 2026-01-20 to 2026-02-19                                     50.00
+            Desk at 50.00, for the whole period
+
+        Total due                                                      EUR 50.00
+
+        Payment is due by 2026-02-19.
+        Pay:  Account 4417
+        ------------------------------------------------------------------------
+        Would issue 1 invoice for EUR 50.00 and 1 credit note for EUR 15.48.
+        This is a preview, and nothing has been issued.
+
+        """,
+    }
+  })
+}
+
 const plain = """
   firm Northwind
   currency EUR
@@ -74,6 +250,8 @@ const plain = """
       2026-01-05 start Basic at 30.00
 
   """
+
+fn under_firm(lines: Str) -> Text { plain.replace("Northwind", "Northwind\n{lines}") }
 
 test "the longest terms from the latest date are still in the calendar" with scenarios {
   text = plain.replace("A Ltd", "A Ltd\nterms 365").replace("2026-01-05", "9998-12-31")
@@ -84,8 +262,11 @@ test "the longest terms from the latest date are still in the calendar" with sce
 }
 
 test "a mistake stops the run, and is reported with its line's number" with scenarios {
-  (text, line) =
-    each((plain.replace("A Ltd", "A Ltd\n  terms 366"), 4), (plain + "  terms 30\n", 6))
+  (text, line) = each(
+    (plain.replace("A Ltd", "A Ltd\n  terms 366"), 4),
+    (plain + "  terms 30\n", 6),
+    (under_firm("  pay Account # 4417"), 2),
+  )
   with_agreements(text, () => {
     result = run_command("issue --today 2026-01-05")
     expect result.exit_code == 1 and result.stdout == ""
@@ -94,15 +275,13 @@ test "a mistake stops the run, and is reported with its line's number" with scen
   })
 }
 
-fn under_firm(lines: Str) -> Text { plain.replace("Northwind", "Northwind\n{lines}") }
-
 test "an issued invoice stays as it was, whatever the agreements now say of payment"
     with scenarios {
-  versions: List<Text> = ["", "terms 30", "terms 7"]
-  with_agreements(under_firm(versions[each(0..3)]), () => {
+  versions: List<Text> = ["", "terms 30\npay Quay Bank", "terms 7", "pay Dock Bank\npay 4417"]
+  with_agreements(under_firm(versions[each(0..4)]), () => {
     expect run_command("issue --today 2026-01-05").exit_code == 0
     (invoice, saved) = (read_file("issued/INV-000001.txt"), read_file("history.json"))
-    write_file("agreements.txt", under_firm(versions[each(0..3)]))
+    write_file("agreements.txt", under_firm(versions[each(0..4)]))
     nothing = "Nothing to issue through 2026-01-06.\n"
     expect run_command("issue --today 2026-01-06") == CommandResult { stdout: nothing }
 
@@ -110,5 +289,18 @@ test "an issued invoice stays as it was, whatever the agreements now say of paym
     expect run_command("issue --today 2026-01-06").stdout
       == "Writing issued/INV-000001.txt, which is missing.\n{nothing}"
     expect read_file("issued/INV-000001.txt") == invoice and read_file("history.json") == saved
+  })
+}
+
+test "a due date or an account that's been changed in the history isn't written again"
+    with scenarios {
+  with_agreements(under_firm("terms 30\npay Account 4417 at Quay"), () => {
+    _ = run_command("issue --today 2026-01-06")
+    saved = read_file("history.json") else panic("it has been saved")
+    (was, now) = each((`"due_date": "2026-02-05"`, `"due_date": "2026-02-06"`), ("17 at", "18 at"))
+    write_file("history.json", saved.replace(was, now))
+    remove_file("issued/INV-000001.txt")
+    result = run_command("issue --today 2026-01-06")
+    expect result.exit_code == 1 and result.stderr.ends_with("its checksum is wrong\n")
   })
 }

@@ -32,8 +32,15 @@ pub fn document(document: Document) -> Text {
   }
 
   text.add(columns(label, "{document.currency} {money(document.total())}"))
-  if document.due_date is some(date) { text.add("\nPayment is due by {date}.\n") }
-  text
+  text + payment(document)
+}
+
+// Returns the paragraph below the total, or nothing if it would be empty.
+fn payment(document: Document) -> Text {
+  var text = ""
+  if document.due_date is some(date) { text.add("Payment is due by {date}.\n") }
+  if document.payment_details is some(lines) { text.add(labeled("Pay:", lines)) }
+  if text.is_empty() { "" } else { "\n{text}" }
 }
 
 pub fn tax_return(documents: [Document], from: Date, to: Date) -> Text {
@@ -91,11 +98,10 @@ fn summary(documents: [Document]) -> Text {
   parts.join(" and ")
 }
 
-fn party(label: Str, party: Party) -> Text {
-  var text = "{label.pad_end(6)}{party.name}\n"
-  for line in party.address { text.add("      {line}\n") }
-  text
-}
+fn party(label: Str, party: Party) -> Text { labeled(label, [party.name] + party.address) }
+
+// Indents the lines, and puts the label in front of the first.
+fn labeled(label: Str, lines: [Text]) -> Text { "{label.pad_end(6)}{lines.join("\n      ")}\n" }
 
 // Makes a line with text at both margins. If they don't fit, the line is longer.
 fn columns(left: Str, right: Str) -> Text {
