@@ -69,6 +69,16 @@ type TaxRates = List<(Start, Thousandths?)> where 1 <= it.size <= 4
 // The firm's taxes, and the `taxed` line under each heading.
 data Regime { rates: [TaxRates; 2], firm: TaxName, customers: [TaxName?; 2], deals: [TaxName?; 3] }
 
+type TermDays = Int where 0 <= it <= 365
+type Accounts = List<u8> where it.size <= 3
+
+// The `terms` line under each heading, and an account's number for each of the firm's `pay` lines.
+data Payment {
+  firm: TermDays? = none,
+  customers: [TermDays?; 2] = [none, none],
+  accounts: Accounts = [],
+}
+
 // The options that a run is given.
 data Consent { credit_removed: Bool = false, allow_old: Bool = false }
 
@@ -210,12 +220,16 @@ fn due_terms(deals: Map<Int, Deal>, regime: Regime?, today: Int) -> Map<Term, Du
 
 fn taxed_line(name: TaxName?) -> Text { name.map(known => "taxed {known.word}\n") else "" }
 
-fn agreements_text(deals: Map<Int, Deal>, regime: Regime?) -> Text {
-  var text = "firm Northwind\n{taxed_line(regime?.firm)}currency EUR\n"
+fn terms_line(days: TermDays?) -> Text { days.map(known => "terms {known}\n") else "" }
+
+fn agreements_text(deals: Map<Int, Deal>, regime: Regime?, payment: Payment) -> Text {
+  var text = "firm Northwind\n{taxed_line(regime?.firm)}{terms_line(payment.firm)}"
+  for account in payment.accounts { text.add("pay Account {account}\n") }
+  text.add("currency EUR\n")
   for customer in Customer.all {
     // Once they have no agreements, Ann stays in the file and Bob is deleted from it.
     if customer is :bob and not deals.any((_, deal) => deal.customer is :bob) { continue }
-    text.add("customer {customer.id} Someone\n")
+    text.add("customer {customer.id} Someone\n{terms_line(payment.customers[Int(customer)])}")
     if regime is some(taxes) { text.add(taxed_line(taxes.customers[Int(customer)])) }
     for slot, deal in deals {
       if deal.customer != customer { continue }
@@ -318,6 +332,22 @@ fn check_foot(document: Printed) {
     == rows_of(document.items)
 }
 
+fn check_closing(document: Printed, payment: Payment, today: Int) {
+  var expected = List<Text>()
+  if document.label.starts_with("INV-") {
+    customer = Customer.from_name(document.customer) else panic("no such customer")
+    if (payment.customers[Int(customer)] else payment.firm) is some(days) {
+      expected.push("Payment is due by {date_of(today + days)}.")
+    }
+
+    for at, account in payment.accounts {
+      expected.push("{if at == 0 { "Pay:  " } else { "      " }}Account {account}")
+    }
+  }
+
+  expect document.closing == expected
+}
+
 fn check_return(issued: [Printed], from: Date, to: Date) {
   lines = run_command("tax --from {from} --to {to}").stdout.lines().map(line => copy line)
   items = issued.filter(each => from <= each.date <= to).flat_map(each => copy each.items)
@@ -402,9 +432,15 @@ fn issue(drafts: [Printed], deals: Map<Int, Deal>, today: Int, given: Consent) {
   })
 }
 
-fn run_and_compare(deals: Map<Int, Deal>, regime: Regime?, today: Int, given: Consent) {
+fn run_and_compare(
+  deals: Map<Int, Deal>,
+  regime: Regime?,
+  payment: Payment,
+  today: Int,
+  given: Consent,
+) {
   (old_invoices, old_credit_notes) = (documents("INV"), documents("CRN"))
-  write_file("agreements.txt", agreements_text(deals, regime))
+  write_file("agreements.txt", agreements_text(deals, regime, payment))
   preview = run_command("preview --today {date_of(today)}")
   expect preview.exit_code == 0
   drafts = previewed(preview.stdout).map(text => read_document(text))
@@ -431,6 +467,7 @@ fn run_and_compare(deals: Map<Int, Deal>, regime: Regime?, today: Int, given: Co
 
     expect document.date == date_of(today)
     check_foot(document)
+    check_closing(document, payment, today)
     expect issued.count(other => {
       other.customer == document.customer and other.total.sign() == document.total.sign()
     }) == 1
@@ -449,13 +486,13 @@ fn run_and_compare(deals: Map<Int, Deal>, regime: Regime?, today: Int, given: Co
 // The bound keeps the last run before the simulated machine's own date.
 type Steps = List<Step> where it.size <= 12
 
-// Each regime is in the file for two runs, and the last one stays.
-fn play(first: [Deal; 3], steps: Steps, regimes: [Regime?]) {
+// Each regime is in the file for two runs, and the last one stays. The payments take turns.
+fn play(first: [Deal; 3], steps: Steps, regimes: [Regime?], payments: [Payment]) {
   scenarios.run(main.main, autostart: false, () => {
     var deals = Map<Int, Deal>(), today = first[0].start.day()
     var run_days: List<Int> = [today]
     for slot, deal in first { deals[slot] = deal }
-    run_and_compare(deals, regimes[0], today, Consent {})
+    run_and_compare(deals, regimes[0], payments[0], today, Consent {})
     for step in steps {
       for change in step.edits {
         match change {
@@ -468,7 +505,8 @@ fn play(first: [Deal; 3], steps: Steps, regimes: [Regime?]) {
       }
 
       today += step.days
-      run_and_compare(deals, regimes[min(run_days.size / 2, regimes.size - 1)], today, step.consent)
+      regime = regimes[min(run_days.size / 2, regimes.size - 1)]
+      run_and_compare(deals, regime, payments[run_days.size % payments.size], today, step.consent)
       run_days.push(today)
     }
 
@@ -483,7 +521,7 @@ fn play(first: [Deal; 3], steps: Steps, regimes: [Regime?]) {
 test "each line of each document matches a day-by-day model" (first: [Deal; 3], steps: Steps)
     with scenarios {
   set_time_limit(120s)
-  play(first, steps, [none])
+  play(first, steps, [none], [Payment {}])
 }
 
 test "so does each line's tax, each row and the return, as the taxes are edited" (
@@ -492,5 +530,16 @@ test "so does each line's tax, each row and the return, as the taxes are edited"
   regimes: [Regime?; 5],
 ) with scenarios {
   set_time_limit(120s)
-  play(first, steps, regimes)
+  play(first, steps, regimes, [Payment {}])
+}
+
+// The model's amounts take no account of the payments, so they mustn't change any.
+test "so do each invoice's due date and payment details, as those are edited" (
+  first: [Deal; 3],
+  steps: Steps,
+  regimes: [Regime?; 2],
+  payments: [Payment; 4],
+) with scenarios {
+  set_time_limit(120s)
+  play(first, steps, regimes, payments)
 }

@@ -15,7 +15,7 @@ pub data Item {
 // A tax's name, and its rate in thousandths of a percent.
 pub data Levy { name: Text, thousandths: Int }
 
-// `foot` has the lines between the items and the total.
+// `foot` has the lines between the items and the total, and `closing` those of any last paragraph.
 pub data Printed {
   label: Text,
   date: Date,
@@ -23,6 +23,7 @@ pub data Printed {
   items: List<Item>,
   foot: List<Text>,
   total: Int,
+  closing: List<Text>,
 }
 
 pub data TaxRow { levy: Levy?, amount: Int, tax: Int }
@@ -51,7 +52,14 @@ pub fn read_tax_row(line: Str) -> TaxRow {
 }
 
 pub fn read_document(text: Str) -> Printed {
-  [heading, parties, body, foot] = text.split_text("\n\n") else panic("it has four paragraphs")
+  paragraphs = text.split_text("\n\n")
+  [heading, parties, body, foot, ..] = paragraphs else panic("it has four paragraphs")
+  closing: List<Text> = match paragraphs[4..] {
+    [] => []
+    [last] if not last.is_empty() => last.lines().map(line => copy line)
+    else => panic("only one paragraph may follow the total")
+  }
+
   (sign, label, date) = match heading.words().list() {
     ["Invoice", number, day] if number.starts_with("INV-") => (1, number, day)
     ["Credit", "note", number, day] if number.starts_with("CRN-") => (-1, number, day)
@@ -90,6 +98,7 @@ pub fn read_document(text: Str) -> Printed {
     items,
     foot: foot_lines[..foot_lines.size - 1].map(line => copy line),
     total: sign * read_cents(last_word(foot)),
+    closing,
   }
 }
 
