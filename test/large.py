@@ -8,9 +8,9 @@ from decimal import Decimal
 CUSTOMERS = 2000
 
 
-def write_agreements(last_line, taxes=""):
+def write_agreements(last_line, firm_lines=""):
     with open("agreements.txt", "w") as file:
-        file.write(f"firm Northwind\n{taxes}currency EUR\n")
+        file.write(f"firm Northwind\n{firm_lines}currency EUR\n")
         for number in range(CUSTOMERS):
             file.write(f"customer c{number} Customer {number}\nagreement web monthly\n")
             file.write(f"2010-01-31 start Basic at 999999999.99\n{last_line}\n")
@@ -42,12 +42,24 @@ with open("history.json") as file:
     assert len(json.load(file)["documents"]) == len(os.listdir("issued")) == 2 * CUSTOMERS
 
 # The firm backdates a tax at the highest rate, so all that stands is credited and invoiced afresh.
-write_agreements("2019-01-31 cancel", "taxed VAT\ntax VAT\n2010-01-01 rate 100\n")
+# By now it has the longest terms and payment details too, which only the new invoices show.
+write_agreements(
+    "2019-01-31 cancel",
+    "terms 365\npay Quay Bank\npay Account 4417\ntaxed VAT\ntax VAT\n2010-01-01 rate 100\n",
+)
 assert (
     f"Issued 2,000 invoices for EUR {total(2 * 108)} and 2,000 credit notes for EUR {total(108)}."
     in run("issue", "--allow-old")
 )
 assert run("issue") == "Nothing to issue through 2020-01-30.\n"
+
+for name in os.listdir("issued"):
+    with open(f"issued/{name}") as file:
+        closing = file.read().split("\n\n")[4:]
+    if name > f"INV-{CUSTOMERS:06}.txt":
+        assert closing == ["Payment is due by 2021-01-29.\nPay:  Quay Bank\n      Account 4417\n"]
+    else:
+        assert closing == []
 
 tax_return = run("tax", "--from", "2020-01-01", "--to", "2020-03-31")
 assert [" ".join(line.split()) for line in tax_return.splitlines()] == [
