@@ -145,6 +145,14 @@ fn Parser.read_address(edit self, words: [Str]) {
 }
 
 fn Parser.read_terms(edit self, words: [Str]) {
+  // Nothing that an amount comes from is changed, and nor is the heading that later lines are
+  // under.
+  claim identical(self, Parser {
+    ..old self,
+    firm_terms: @firm_terms,
+    customer_terms: @customer_terms,
+  })
+
   [word] = words else fail @mistake("expected `terms DAYS`, such as `terms 30`")
   days = read_days(word) else fail @mistake("{word} isn't a number of days from 0 to 365")
   match @section {
@@ -162,6 +170,8 @@ fn Parser.read_terms(edit self, words: [Str]) {
 }
 
 fn Parser.read_pay(edit self, words: [Str]) {
+  claim identical(self, Parser { ..old self, payment_details: @payment_details })
+
   if words.is_empty() { fail @mistake("expected `pay TEXT`") }
   if @section is not :firm { fail @mistake("`pay` goes under the firm") }
   @payment_details.push(words.join(" "))

@@ -70,6 +70,28 @@ pub spec fn has_right_heading(document: Document, book: Book, today: Date) -> Bo
     and if book.customers.get(document.customer) is some(party) { document.recipient == party }
 }
 
+// An invoice is due its customer's terms after its own date, and has the firm's payment details.
+// A credit note has neither.
+pub spec fn has_right_payment(document: Document, book: Book) -> Bool {
+  if document.kind is :credit_note {
+    return document.due_date is none and document.payment_details is none
+  }
+
+  own_terms = book.customer_terms.get(document.customer)
+  is_due_on_time = match document.due_date {
+    none => own_terms is none and book.firm_terms is none
+    some(due) => {
+      days = due.day_number() - document.date.day_number()
+      own_terms == days or (own_terms is none and book.firm_terms == days)
+    }
+  }
+
+  is_due_on_time and match document.payment_details {
+    none => book.payment_details.is_empty()
+    some(lines) => not lines.is_empty() and lines == book.payment_details
+  }
+}
+
 // Adds to the history what has to be issued for it to match the agreements.
 pub fn catch_up(edit history: History, book: Book, today: InputDate) {
   claim (old history.documents).is_prefix_of(history.documents)
@@ -80,6 +102,7 @@ pub fn catch_up(edit history: History, book: Book, today: InputDate) {
 
   claim every at in (old history.documents.size)..history.documents.size {
     has_right_heading(history.documents[at], book, today)
+      and has_right_payment(history.documents[at], book)
   }
 
   charges = pricing.charges_through(book.agreements, today)
@@ -129,6 +152,7 @@ fn settle(edit history: History, charges: [Charge], book: Book, today: InputDate
 
   claim every at in (old history.documents.size)..history.documents.size {
     has_right_heading(history.documents[at], book, today)
+      and has_right_payment(history.documents[at], book)
   }
 
   differences = find_differences(charges, history.documents)
@@ -198,7 +222,9 @@ fn next_document(
     }
   }
 
-  claim if succeeds { has_right_heading(result, book, today) }
+  claim if succeeds {
+    has_right_heading(result, book, today) and has_right_payment(result, book)
+  }
 
   var document = Document {
     kind,
@@ -337,6 +363,8 @@ fn kind_for(difference: Difference) -> Kind {
 }
 
 fn due_date(customer: Str, book: Book, today: InputDate) -> Date? {
+  claim never panics
+
   terms = try (book.customer_terms.get(customer) else book.firm_terms)
   today.plus_days(terms) else panic("a year after any InputDate is still in the calendar")
 }

@@ -63,7 +63,19 @@ claim before folder.save_history(now) {
     and last work_out(today) returned _
     and every at in was.documents.size..now.documents.size {
       billing.has_right_heading(now.documents[at], book, today)
+        and billing.has_right_payment(now.documents[at], book)
     }
+}
+
+// The harm to rule out: a demand to pay a credit note, or an invoice that's overdue as it's issued
+// or needn't be paid within a year.
+claim before folder.save_history(now) {
+  last folder.load_history returned was and every at in was.documents.size..now.documents.size {
+    document = now.documents[at]
+    if document.due_date is some(due) {
+      document.kind is :invoice and 0 <= time.days_between(document.date, due) <= 365
+    }
+  }
 }
 
 // The run's date is the one on the command line, or else the machine's.
