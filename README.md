@@ -128,6 +128,9 @@ customer bo Bo's Bakery
 - A period's tax is its cost times its rate, and half a cent rounds up.
 - For a new rate, add a `rate` line. Editing an old one, or a `taxed` line, changes the past: each
   period that it affects is credited with its old tax, and invoiced afresh.
+- Neither a tax nor a `taxed` line has an end date. When a customer's tax changes from some day on,
+  cancel the agreement and start a new one with its own `taxed`. Date both lines that day, give the
+  new one another id, and use `renewing` to keep the billing day.
 - A taxed line ends with its tax, such as `VAT at 20%: 6.00`. Its document has a subtotal and a row
   for each rate, and its total includes the tax.
 

@@ -108,3 +108,20 @@ test "a period that changes its tax and now costs nothing is only credited" {
   expect history.run("{acme}2026-04-01 cancel", "2026-04-01")
     == ["CRN-000001 Acme 2026-04-01 30.00 + 6.00 VAT at 20%"]
 }
+
+test "a new agreement changes a customer's tax from some day on, and leaves the days before alone" {
+  both_taxes = "{vat}tax Export\n2026-01-01 rate 0\n"
+  moved = """
+    2026-05-11 cancel
+    agreement web-abroad monthly renewing 2026-04-01
+    taxed Export
+    2026-05-11 start Basic at 30
+    """
+  var history = History.new()
+  _ = history.run(both_taxes + acme, "2026-05-01")
+  expect history.run(both_taxes + acme + moved, "2026-06-01") == [
+    "CRN-000001 Acme 2026-05-01 20.32 + 4.06 VAT at 20%",
+    "INV-000002 Acme 2026-05-01 20.32 + 0.00 Export at 0%",
+    "INV-000002 Acme 2026-06-01 30.00 + 0.00 Export at 0%",
+  ]
+}
