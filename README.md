@@ -72,6 +72,8 @@ issued its documents, so run it again, and send those that either run names.
 | `currency CODE` | Printed beside each total. It's needed once. Amounts have two decimal places. |
 | `customer ID NAME` | The id is one word. The name may change, but keep the id. |
 | `address TEXT` | A line of the address of the firm or customer just above. |
+| `terms DAYS` | The days allowed for payment, from 0 to 365, for the firm or customer just above. |
+| `pay TEXT` | A line of the firm's payment details. It goes under the firm. |
 | `agreement ID FREQUENCY` | `monthly`, `quarterly` or `yearly`, counted from its start. Keep this id too. |
 | `agreement ID FREQUENCY renewing DATE` | The same, but counted from DATE, so the first period may be partial. |
 | `DATE start PLAN at PRICE` | The price is for a whole period, from 0 to 999999999.99. |
@@ -85,9 +87,9 @@ issued its documents, so run it again, and send those that either run names.
 - A date is the first day on which its line applies, so `2026-04-01 cancel` makes March 31 the last
   day that's charged. Dated lines may be in any order.
 - Indentation means nothing. A `#` begins a comment at the start of a line, or between spaces.
-- A `firm`, `customer` or `address` line can't have a comment, and a lone `#` on one stops `issue`
-  and `preview`. Write `Suite #4`, or put the comment on a line of its own. A `#` that touches a
-  word is printed with the rest of the line, so `#late payer` would be too.
+- A `firm`, `customer`, `address` or `pay` line can't have a comment, and a lone `#` on one stops
+  `issue` and `preview`. Write `Suite #4`, or put the comment on a line of its own. A `#` that
+  touches a word is printed with the rest of the line, so `#late payer` would be too.
 - Periods are billed in advance. One costs the average of its days' prices, to the nearest cent.
 - The file describes the past too. Editing an old price corrects every period billed at it, so for a
   price rise, add a `change`. To go from monthly to yearly, cancel and start a new agreement.
@@ -99,6 +101,30 @@ issued its documents, so run it again, and send those that either run names.
   earliest old period. If the agreements are right, `issue --allow-old` goes ahead, for that run.
 - Neither option stands in for the other, or changes what's issued. `preview` needs neither, and
   gives the same warnings on standard error.
+
+## When and how to pay
+```text
+firm Northwind Hosting
+  terms 30
+  pay Quay Bank, Bristol
+  pay Account #4417
+```
+
+With those lines, an invoice that's dated 2026-01-31 ends like this:
+
+```text
+Total due                                                      EUR 30.00
+
+Payment is due by 2026-03-02.
+Pay:  Quay Bank, Bristol
+      Account #4417
+```
+
+- The due date is the invoice's date plus that many calendar days, whatever periods it bills.
+  Weekends count like any other day.
+- A customer's own `terms` outrank the firm's, and each heading may have one. If neither has terms,
+  there's no due date. Payment details are shown with or without one.
+- A credit note shows neither, and editing these lines only affects later invoices.
 
 ## Tax
 ```text
@@ -166,6 +192,11 @@ Proved, for every input:
 - Each new document has the run's date, the firm's name, address and currency, and the name and
   address of its customer, if they're still in the file. Its total is the sum of its lines and
   their tax.
+- Each new invoice's due date is its own date plus its customer's terms, or else the firm's, and it
+  has none if there are no terms. So it's never due before its date, or over 365 days after. It has
+  just the firm's payment details, in order. A credit note has neither.
+- Terms and payment details don't change what any period is billed, in cost or in tax. Reading a
+  `terms` or a `pay` line changes nothing else that has been read.
 - Nothing is issued for a date after the machine's or before the latest document's. An agreement
   that's missing from the file is only credited with `--credit-removed`. Any other only gets an old
   line with `--allow-old`. The documents that are saved are worked out without those options.
@@ -186,8 +217,8 @@ The proofs stop at text and at the disk. They begin with each line of the agreem
 and end with documents that haven't been laid out yet. So these are only tested:
 - Reading the agreements' lines, accepting the right ones and refusing the rest, such as an id
   that's used twice. That includes reading the rates, and finding the `taxed` line that covers each
-  agreement.
-- That a name or an address is printed whole, or else its line is refused.
+  agreement. It also includes reading the terms and the payment details, and whose they are.
+- That a name, an address or a line of payment details is printed whole, or else it's refused.
 - That a run goes ahead if it has the options that it needs, and what the warnings name.
 - That a quarter is three months and a year twelve. The proofs take that from the code's own table.
 - The text of the documents. Generated edits and runs compare each printed line's period and amount
@@ -197,7 +228,10 @@ and end with documents that haven't been laid out yet. So these are only tested:
 - The tax that's printed on each line, that a change of tax gets two lines which both say why, which
   rows are shown and in what order, and a return's text and its `Total tax`. The same model checks
   those while the taxes are edited.
-- That a folder from before there was tax still opens, and its documents count as untaxed.
+- The due date and the payment details as they're printed. The same model checks those, and every
+  amount, while the `terms` and `pay` lines are edited.
+- That a folder from before there was tax or payment terms still opens, and that its documents count
+  as untaxed.
 - That a preview shows what a run issues, and that a run gives a customer at most one invoice and
   one credit note.
 - That a saved history reaches the disk and is accepted again, and so that a rerun issues nothing.
