@@ -173,69 +173,76 @@ That's the invoices minus the credit notes that are dated in the range, with bot
 command doesn't read the agreements, and changes nothing.
 
 ## What's proved, and what's tested
-Proved, for every input:
-- Whenever the history is saved, and whenever `issue` succeeds, each period's invoices minus credit
-  notes equal what the agreements that were read say it costs, to the cent. That's nothing if the
-  period isn't due by the run's date, which is `--today` or else the machine's. So each customer's
-  total is right too, and no period is credited more than it was invoiced.
+The proofs stop at text and at the disk. They start from the agreements and the history as they were
+read, and end with documents that haven't been laid out or written yet. Between those two points,
+these rules are proved for every input.
+
+Amounts:
+- After `issue` succeeds, and whenever it saves the history, each period's invoices minus credit
+  notes equal its cost under the agreements, to the cent. So each customer's total is right too. A
+  period costs nothing if it isn't due by the run's date, which is `--today` or else the machine's.
 - At those same times, each period's tax invoiced minus tax credited is its rate on its cost, to the
-  nearest cent, and nothing stays billed under any other tax or rate. Its rate is the latest one
-  that its tax has by the day on which it comes due.
-- In a history that's saved, no period has been credited more, in cost or in tax, under a name and
-  rate than it was invoiced under them.
-- The rows of a return have each tax and rate at most once, with just what the invoices minus the
-  credit notes in its range have under it. So the rows for adjoining ranges add up to those for the
-  whole. A document's rows add up its own lines in the same way.
-- If the history that was loaded is already right, it isn't saved again.
-- A history that's saved begins with all the documents that were loaded, unchanged. Invoices and
-  credit notes are each numbered 1, 2, 3 and so on.
+  nearest cent. Nothing stays billed under any other tax or rate. A period has the rate of the day
+  on which it comes due.
+- No run leaves a period credited more than it was invoiced, in cost or in tax, under any one tax
+  and rate.
+- What a period is billed doesn't depend on the terms or the payment details.
+- A period costs the average of its days' prices, to the nearest cent. Days that are paused,
+  cancelled or before the start count as 0. So it never costs more than its dearest day's price, or
+  less than its cheapest.
+
+Days and periods:
+- Each day has the plan, pause or cancellation that the agreement's dated lines give it. Their order
+  only matters if two have the same date, and then the lower one comes second.
+- Each period that has come due is charged once, and no other is. An agreement's periods have no gap
+  or overlap. Each begins on the billing day, or on the last day of a month that's too short for it.
+  Without `renewing`, the start date is the billing day.
+- The stretches of days that are worked out for an explanation make up the whole period, and each
+  has the plan, pause or cancellation that applied on those days.
+
+Documents:
+- A run keeps all the documents in the history, unchanged, and adds none if the history is already
+  right. Invoices and credit notes are each numbered 1, 2, 3 and so on.
 - Each new document has the run's date, the firm's name, address and currency, and the name and
   address of its customer, if they're still in the file. Its total is the sum of its lines and
   their tax.
 - Each new invoice's due date is its own date plus its customer's terms, or else the firm's, and it
   has none if there are no terms. So it's never due before its date, or over 365 days after. It has
   just the firm's payment details, in order. A credit note has neither.
-- Terms and payment details don't change what any period is billed, in cost or in tax. Reading a
-  `terms` or a `pay` line changes nothing else that has been read.
-- Nothing is issued for a date after the machine's or before the latest document's. An agreement
-  that's missing from the file is only credited with `--credit-removed`. Any other only gets an old
-  line with `--allow-old`. The documents that are saved are worked out without those options.
-- If the JSON that's made from a history is accepted again, it gives the same documents.
-- If an agreement's dated lines are accepted, each day has the plan, pause or cancellation that they
-  give it, in whatever order they were written. Without `renewing`, its start is its billing day.
-- Each period that has come due is charged once, and no other is. An agreement's periods have no gap
-  or overlap. Each begins on the billing day, or on the last day of a month that's too short for it.
-- A period costs the average of its days' prices, to the nearest cent. That's never more than its
-  dearest day's price, or less than its cheapest.
-- The runs of days from which an explanation is written make up the period, and each has the plan,
-  pause or cancellation that applied on those days.
-- A preview or a return writes no file, and a return doesn't load the agreements. `issue` only
-  writes the documents' files from a history that it has just loaded or saved, and never replaces
-  one.
+- A return has at most one row for each tax and rate, which is the invoices minus the credit notes
+  in its range. A document's rows add up its own lines in the same way.
+- The returns for adjoining ranges add up to the return for the whole, if nothing is issued between
+  asking for them. A later run whose date is in a range can still add to that range's return.
+- If the text that's made for `history.json` is accepted again, it gives the same documents.
 
-The proofs stop at text and at the disk. They begin with each line of the agreements already read,
-and end with documents that haven't been laid out yet. So these are only tested:
-- Reading the agreements' lines, accepting the right ones and refusing the rest, such as an id
-  that's used twice. That includes reading the rates, and finding the `taxed` line that covers each
-  agreement. It also includes reading the terms and the payment details, and whose they are.
+Safeguards:
+- Nothing is issued for a date after the machine's or before the latest document's.
+- An agreement that's missing from the file is only credited with `--credit-removed`. Any other only
+  gets an old line with `--allow-old`. Neither option changes what's issued.
+- `preview` and `tax` write no file, and `tax` doesn't read the agreements. `issue` only writes the
+  documents' files from a history that it has just loaded or saved, and never replaces one.
+
+These are only tested:
+- Reading the agreements: accepting the right lines, refusing the rest, such as an id that's used
+  twice, and giving each line to the right heading. That includes whose the terms and the payment
+  details are, and which `taxed` line covers each agreement. Only one step is proved: storing a
+  `terms` or a `pay` line changes nothing else that has been read.
 - That a name, an address or a line of payment details is printed whole, or else it's refused.
 - That a run goes ahead if it has the options that it needs, and what the warnings name.
 - That a quarter is three months and a year twelve. The proofs take that from the code's own table.
-- The text of the documents. Generated edits and runs compare each printed line's period and amount
-  with a day-by-day model. They also check each explanation: its days make up the period at the
-  model's prices, it names just the earlier documents for that period, and its cost, less those, is
-  the line's amount.
-- The tax that's printed on each line, that a change of tax gets two lines which both say why, which
-  rows are shown and in what order, and a return's text and its `Total tax`. The same model checks
-  those while the taxes are edited.
-- The due date and the payment details as they're printed. The same model checks those, and every
-  amount, while the `terms` and `pay` lines are edited.
+- All that's printed: each line's period, amount, tax and explanation, which rows are shown and in
+  what order, the due date, the payment details, and a return's `Total tax`. Tests make random edits
+  and runs, and compare that text with a separate day-by-day model.
+- That `tax` adds up the whole history over the range that you gave.
 - That a folder from before there was tax or payment terms still opens, and that its documents count
   as untaxed.
 - That a preview shows what a run issues, and that a run gives a customer at most one invoice and
   one credit note.
-- That a saved history reaches the disk and is accepted again, and so that a rerun issues nothing.
-- That a kill, a power cut, a failing disk or a second run at once loses and repeats nothing.
+- That each document gets its file, and that the saved history reaches the disk and is what the next
+  run loads. So these are tested too: that a rerun issues nothing, and that no later run loses a
+  document or uses its number again.
+- That a kill, a power cut, a failing disk or a second run at once in the same folder loses and
+  repeats nothing. Two folders that share `history.json` by a link can use a number twice.
 - That each document is named in some run's output, even if runs fail or are cut off.
 - The machine's local date, the other refusals in NOTES.md, and a run of 2,000 customers with ten
   years to catch up on, which is then all taxed and added up for a return.
