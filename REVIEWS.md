@@ -1,5 +1,73 @@
 # Reviews
 
+## 2027-01-07, a second look
+This looked where the review below didn't, at the same code. One more bug, which also needs an
+unusual setup. That review's bug and its questions are still open.
+
+### Bug: if `issued/` is replaced during a run, a second run doesn't wait, and uses its numbers
+This is in one folder, with no links. While a run works, `issued/` is swapped for an identical copy,
+as a restore might do, and another run starts. The long past just makes the first run last.
+
+```sh
+{ printf 'firm F\ncurrency EUR\n'; for i in $(seq 500); do
+  printf 'customer c%s C\nagreement w monthly\n2016-01-01 start Basic at 30\n' $i; done
+} > agreements.txt
+invoices issue --today 2026-01-01 --allow-old
+cp -a issued copy
+invoices issue --today 2026-02-01 > one 2>&1 &
+sleep 0.05; mv issued old; mv copy issued
+invoices issue --today 2026-03-01 > two 2>&1; wait
+```
+
+- **Right:** each number is used once, and an issued invoice never changes, by rules 2 and 6 in
+  NOTES.md and "A second `issue` waits for the first". It would do too if one run stopped before it
+  issued anything.
+- **Seen, in 16 of 20 tries on one machine:** the first run issues INV-000501 to INV-001000 for
+  30.00 each, writes their files, and exits with 0. The second issues the same numbers for 60.00
+  each, and exits with 1, saying that a file "already exists. What was due has been issued". The
+  history has only the second run's. Every command is then refused, since a file "doesn't match
+  history.json". If those files are deleted, as README.md suggests, they come back for 60.00.
+- In 2 of the other 4 tries, both runs named an INV-000501 too, but the folder still worked.
+- With just `mv issued sent` in place of the swap, it happened in 20 of 20 tries. With `issued/`
+  left alone, it didn't happen in 30.
+
+### For the owner to decide
+Each of these follows README.md or NOTES.md, and was tried. The first four gave no warning.
+
+1. **An id that's used again within 180 days gets past both safeguards.** Old Co was invoiced 120.00
+   for September to December as `customer 7`, with `agreement web`. Its lines were then replaced by
+   New Co's, with the same ids and a start on 2026-12-01. On 2027-01-07, New Co got a credit note
+   for 90.00 that it had never been invoiced, and no invoice for its December. Likewise, writing a
+   returning customer's new `start` over their ended agreement refunded its three months.
+2. **A customer with no id loses the first word of its name.** `customer Acme Holdings Ltd` issues
+   an invoice to "Holdings Ltd", which can't be changed afterward.
+3. **Commenting out an agreement can reprice the one above it.** With a `#` before its `agreement`
+   and `start` lines but not before its `change … at 7`, the agreement above went from 50.00 a month
+   to 7.00. The one that was commented out hadn't been billed yet, so nothing stopped the run.
+4. **Renaming a tax gives old invoices new due dates.** Changing `V` to `VAT`, at the same 20%,
+   credited an invoice that was due by 2026-10-01, and replaced it with one that's due by
+   2027-02-06. The new one doesn't give the number of the old one or of the credit note.
+5. **Archiving an invoice and leaving a link stops every command.** With `issued/INV-000001.txt` a
+   link to `../sent/INV-000001.txt`, which is readable and unchanged, the error is "access is
+   denied", with advice for a programmer about package.stet. Nothing is lost.
+
+### Also tried, with nothing found
+- 11,340 runs of the built program's three commands, with one of eight errors or four signals at
+  each system call in turn. Every success had the right output. After each `issue` and a rerun, the
+  history and the files were those of an undisturbed run, and each document had been named.
+- 40,000 agreement files with lines or words moved, repeated, dropped or commented out, and with odd
+  spaces, against a separate reader written for this review. Both refused the same files. On the
+  6,471 others, they agreed on names, addresses, amounts, tax, due dates and payment details.
+- One folder carried through four earlier versions of the program and then this one. Its files were
+  all written again byte for byte. The last of those versions refuses the newer history.
+- 49,920 single bits flipped in a history whose files were gone, a history that's doubled or has a
+  key twice, and one that `jq` or Python had saved again.
+- Mistyped and empty options, other encodings, negative returns, a limit on a file's size, and
+  output sent into the program's own files.
+- 20,000 agreements under one customer, 20,000 customers removed at once, 2,000 taxes and a preview
+  of every year each took under 6 s. Twenty agreements with a change every day for twenty years took
+  10 s.
+
 ## 2027-01-07, after due dates and payment details
 One bug, which needs an unusual setup. With well-formed agreements in one folder, no amount, tax,
 due date or number was wrong.
