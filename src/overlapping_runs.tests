@@ -1,8 +1,9 @@
 // These tests pause a run on a simulated machine, change its folder, and start another. Simulated
 // runs all have one working folder, so test/overlap.py has the cases with two.
+import file_details
 import io
 import sim
-import server/scenarios { CommandResult, main_host, read_file, run_command, write_file }
+import server/scenarios { CommandResult, main_host, read_file, run_command }
 import ./main
 
 const agreements = """
@@ -37,5 +38,92 @@ test "no number is used twice if issued/ is moved during a run" with scenarios {
 
     expect (first.stdout + (second?.stdout else "")).count("INV-000002  A Ltd") == 1
     expect run_command("issue --today 2026-03-01").exit_code == 0
+  })
+}
+
+// What someone may do to the folder without changing what the history or the agreements say.
+type Disturbance =
+  | nothing
+  | move_issued
+  | swap_issued
+  | link_issued
+  | swap_history
+  | link_history
+  | swap_agreements
+
+fn swap_for_copy(path: Path) {
+  io.copy_file(path, "copy")
+  io.rename("copy", path)
+}
+
+fn Disturbance.apply(self) {
+  (has_issued, has_history) = (io.exists("issued"), io.exists("history.json"))
+  match self {
+    :move_issued if has_issued => io.rename("issued", "sent")
+    :swap_issued if has_issued => {
+      io.rename("issued", "sent")
+      io.make_folders("issued")
+      for name in io.list_names("sent") { io.copy_file("sent/{name}", "issued/{name}") }
+    }
+    :link_issued if has_issued => {
+      io.rename("issued", "sent")
+      file_details.make_symlink("sent", "issued")
+    }
+    :swap_history if has_history => swap_for_copy("history.json")
+    :link_history if has_history => {
+      io.make_folders("shared")
+      io.rename("history.json", "shared/history.json")
+      file_details.make_symlink("shared/history.json", "history.json")
+    }
+    :swap_agreements => swap_for_copy("agreements.txt")
+    else => {}
+  }
+}
+
+// Checks that the runs, the last of which was on its own, billed January to March once each.
+fn check_billed_once(runs: [CommandResult]) {
+  for run in runs {
+    expect run.exit_code == 0 or (run.exit_code == 1 and run.stdout == "")
+  }
+
+  expect runs[runs.size - 1].exit_code == 0
+
+  // The runs named just the invoices that there are, each once and with its own total.
+  named = runs.flat_map(run => run.stdout.lines().filter(line => line.starts_with("INV-")))
+  var billed = ""
+  for at, line in named.sorted() {
+    label = "INV-{(at + 1).zero_pad(6)}"
+    invoice = read_file("issued/{label}.txt") else ""
+    expect line.starts_with(label) and invoice.ends_with(" EUR {line.last_bytes(5)}\n")
+    expect (read_file("sent/{label}.txt") else invoice) == invoice
+    billed.add(invoice)
+  }
+
+  expect read_file("issued/INV-{(named.size + 1).zero_pad(6)}.txt") is none
+  for month in 1..=3 { expect billed.count("web, 2026-0{month}-01 to") == 1 }
+}
+
+test "whenever the folder is disturbed, overlapping runs bill each period once" with scenarios {
+  set_time_limit(120s)
+  disturbance = each(Disturbance.all)
+  has_history = each(true, false)
+  operation = each(1..=max_file_operations)
+  with_tool(() => {
+    var runs = List<CommandResult>()
+    if has_history { runs.push(run_command("issue --today 2026-01-01")) }
+    (first, overlapping) = sim.pause_at_file_operation(
+      operation,
+      10s,
+      () => run_command("issue --today 2026-02-01"),
+      _ => {
+        main_host().run_function(() => disturbance.apply())
+        run_command("issue --today 2026-03-01")
+      },
+    )
+
+    if operation == max_file_operations { expect overlapping is none }
+    second = overlapping else return
+    expect first.exit_code == 0 or second.exit_code == 0
+    check_billed_once(runs + [first, second, run_command("issue --today 2026-03-01")])
   })
 }
