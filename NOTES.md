@@ -12,7 +12,8 @@ None.
    again. No day falls in two of my periods, or in none.
 5. I pay for each day at the price that applied on that day, and nothing for a day that's paused or
    cancelled. A whole period at one price costs exactly that price, before tax.
-6. No number is used twice or skipped.
+6. No number is used twice or skipped. Overlapping runs on one machine's history never use a number
+   twice or bill a period twice.
 7. A preview changes nothing, and shows just what a run would issue.
 8. A name, an address or a line of payment details is printed whole, or the run is refused.
 9. No run invoices or credits a period that ended more than 180 days before its date, unless it was
@@ -87,5 +88,6 @@ None.
   files out to send them, and don't move them.
 - `issue` names each document before it writes its file. So one that a failed run didn't name is
   named by the next, as missing. If it can't print the names, it stops before writing those files.
-- A second `issue` waits for the first to finish. Machines that share the folder have to take turns,
-  since on a network drive the lock may not keep out a run on another machine.
+- If `issued/` is moved or replaced before a run saves the history, that run issues nothing. If it's
+  moved later, the run's files go with it, and the next `issue` writes them again as missing.
+- A hard link to `history.json` only stops an `issue` that has something to issue.

@@ -65,6 +65,16 @@ was changed, delete that file, and `issue` writes it again. The exit code is 0 i
 if the run was refused or failed, and 2 for a wrong command line. A run that failed may still have
 issued its documents, so run it again, and send those that either run names.
 
+On one machine, runs may overlap. A second `issue` waits for the first if they have the same
+`issued/`. If they don't, because that folder was moved or another folder has a symbolic link to
+`history.json`, one of them may exit with 1 before it issues anything. Run that one again. There are
+these limits:
+- `issue` issues nothing while `history.json` has a hard link, as `ln` or `cp -al` makes, since a
+  save would leave the other name out of date. Share it by `ln -s`, and back it up by copying.
+- A copy of `history.json` is a separate history, so issuing from both uses numbers twice.
+- Machines that share a folder have to take turns, since a network drive's locks may not keep out a
+  run on another machine.
+
 ## The agreements
 | Line | Meaning |
 |-|-|
@@ -241,8 +251,8 @@ These are only tested:
 - That each document gets its file, and that the saved history reaches the disk and is what the next
   run loads. So these are tested too: that a rerun issues nothing, and that no later run loses a
   document or uses its number again.
-- That a kill, a power cut, a failing disk or a second run at once in the same folder loses and
-  repeats nothing. Two folders that share `history.json` by a link can use a number twice.
+- That a kill, a power cut or a failing disk loses and repeats nothing. Nor do overlapping runs,
+  even if `issued/` is moved or swapped meanwhile, or folders share `history.json` by a link.
 - That each document is named in some run's output, even if runs fail or are cut off.
 - The machine's local date, the other refusals in NOTES.md, and a run of 2,000 customers with ten
   years to catch up on, which is then all taxed and added up for a return.
@@ -250,6 +260,7 @@ These are only tested:
 Checked on each run:
 - `history.json` matches its checksum, and its numbers are in sequence.
 - Each document's file in `issued/` has a record there, and is just what that record says.
+- Before a save, `history.json` has no hard link, and hasn't changed since the run read it.
 
 Those checks catch damage and slips, but not someone who alters the history and the files to match.
 Nor can they notice an old backup of the history if the later documents' files are gone too. A

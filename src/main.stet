@@ -40,16 +40,16 @@ Options is cli.Cli { today as "--today DATE", command as "COMMAND" }
 TaxOptions is cli.Cli { from as "--from DATE", to as "--to DATE" }
 
 // A history is only saved if it has all that was issued before, and adds up to the charges.
-claim before folder.save_history(now) {
+claim before folder.save_history(now, _) {
   last folder.load_history returned was and was.documents.is_prefix_of(now.documents)
 }
 
-claim before folder.save_history(now) {
+claim before folder.save_history(now, _) {
   last pricing.charges_through returned charges and billing.is_settled(charges, now.documents)
 }
 
 // It's then right for the agreements that were read and the run's date, and it wasn't before.
-claim before folder.save_history(now) {
+claim before folder.save_history(now, _) {
   last folder.load_agreements returned book
     and last folder.load_history returned was
     and last work_out(today) returned _
@@ -57,7 +57,7 @@ claim before folder.save_history(now) {
     and not billing.is_up_to_date(was.documents, book.agreements, today)
 }
 
-claim before folder.save_history(now) {
+claim before folder.save_history(now, _) {
   last folder.load_agreements returned book
     and last folder.load_history returned was
     and last work_out(today) returned _
@@ -69,7 +69,7 @@ claim before folder.save_history(now) {
 
 // The harm to rule out: a demand to pay a credit note, or an invoice that's overdue as it's issued
 // or needn't be paid within a year.
-claim before folder.save_history(now) {
+claim before folder.save_history(now, _) {
   last folder.load_history returned was and every at in was.documents.size..now.documents.size {
     document = now.documents[at]
     if document.due_date is some(due) {
@@ -85,7 +85,7 @@ claim before work_out(today) {
 }
 
 // Nothing is issued for a date that hasn't come, or that's before the latest document's.
-claim before folder.save_history(_) {
+claim before folder.save_history(_, _) {
   last work_out(today) returned _
     and last local_date returned real_date
     and last folder.load_history returned was
@@ -94,7 +94,7 @@ claim before folder.save_history(_) {
 }
 
 // An agreement that's missing from the file is only credited on request.
-claim before folder.save_history(now) {
+claim before folder.save_history(now, _) {
   last cli.read<Options>(_, _, _, _, _) returned options
     and last folder.load_agreements returned book
     and last folder.load_history returned was
@@ -104,7 +104,7 @@ claim before folder.save_history(now) {
 }
 
 // An old line for an agreement that's in the file is only issued on request.
-claim before folder.save_history(now) {
+claim before folder.save_history(now, _) {
   last cli.read<Options>(_, _, _, _, _) returned options
     and last folder.load_agreements returned book
     and last folder.load_history returned was
@@ -116,7 +116,7 @@ claim before folder.save_history(now) {
 
 // The harm to rule out: a document, issued with neither option, that reaches far back from its
 // date.
-claim before folder.save_history(now) {
+claim before folder.save_history(now, _) {
   last cli.read<Options>(_, _, _, _, _) returned options
     and last folder.load_history returned was
     and options.command is :issue(given)
@@ -128,13 +128,13 @@ claim before folder.save_history(now) {
 }
 
 // What's saved is just what was worked out, which is done without the options.
-claim before folder.save_history(now) {
+claim before folder.save_history(now, _) {
   last work_out(_) returned outcome and now.documents == outcome.history.documents
 }
 
 // A document only gets a file once it's in the saved history.
-claim before folder.write_missing_documents(filed) {
-  (last folder.save_history(saved) returned _ and saved.documents == filed.documents)
+claim before folder.write_missing_documents(filed, _) {
+  (last folder.save_history(saved, _) returned _ and saved.documents == filed.documents)
     or (folder.save_history never called
       and last folder.load_history returned was
       and was.documents == filed.documents)
@@ -153,8 +153,8 @@ spec fn was_asked_to_issue() -> Bool {
 
 // Those three are the only ways to write, and only the command `issue` leads to them.
 claim before folder.lock { was_asked_to_issue() }
-claim before folder.save_history(_) { was_asked_to_issue() }
-claim before folder.write_missing_documents(_) { was_asked_to_issue() }
+claim before folder.save_history(_, _) { was_asked_to_issue() }
+claim before folder.write_missing_documents(_, _) { was_asked_to_issue() }
 
 fn main() -> u8 {
   // So what `issue` claims of its success holds whenever that command exits with 0.
@@ -245,17 +245,20 @@ fn issue(today: InputDate, options: IssueOptions) {
   // A run can't report success and leave something unbilled. `filed` is the saved history.
   claim if succeeds {
     last folder.load_agreements returned book
-      and last folder.write_missing_documents(filed) returned _
+      and last folder.write_missing_documents(filed, _) returned _
       and billing.is_up_to_date(filed.documents, book.agreements, today)
   }
 
+  // A save is refused if the history has changed since the turn began, so it's read after that.
+  claim before folder.load_history { folder.lock returned _ }
+
   safeguards.check_not_future(today, local_date())
-  _lock = folder.lock()
+  turn = folder.lock()
   outcome = work_out(today)
   if outcome.warning(options) is some(message) { fail Problem { message } }
 
-  if not outcome.new_documents().is_empty() { folder.save_history(outcome.history) }
-  report_and_write_files(outcome) catch e {
+  if not outcome.new_documents().is_empty() { folder.save_history(outcome.history, turn) }
+  report_and_write_files(outcome, turn) catch e {
     fail Problem {
       message: "{e.unquoted()}. What was due has been issued. Run this again to write its files.",
     }
@@ -266,10 +269,10 @@ fn issue(today: InputDate, options: IssueOptions) {
 
 // The report comes first. If a run is cut off before it has named a document, that document still
 // has no file, and so the next run names it.
-fn report_and_write_files(outcome: Outcome) {
-  missing = folder.missing_files(outcome.history.documents[..outcome.issued_before])
+fn report_and_write_files(outcome: Outcome, turn: folder.Turn) {
+  missing = folder.missing_files(outcome.history.documents[..outcome.issued_before], turn)
   io.write_stdout(render.listing(missing, outcome.new_documents()))
-  folder.write_missing_documents(outcome.history)
+  folder.write_missing_documents(outcome.history, turn)
 }
 
 fn print_tax_return(from: Date, to: Date) {

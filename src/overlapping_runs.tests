@@ -3,7 +3,7 @@
 import file_details
 import io
 import sim
-import server/scenarios { CommandResult, main_host, read_file, run_command }
+import server/scenarios { CommandResult, main_host, read_file, run_command, write_file }
 import ./main
 
 const agreements = """
@@ -28,7 +28,7 @@ test "no number is used twice if issued/ is moved during a run" with scenarios {
     _ = run_command("issue --today 2026-01-01")
     (first, second) = sim.pause_at_file_operation(
       each(1..=max_file_operations),
-      1m,
+      1s,
       () => run_command("issue --today 2026-02-01"),
       _ => {
         main_host().run_function(() => io.rename("issued", "sent"))
@@ -80,6 +80,12 @@ fn Disturbance.apply(self) {
   }
 }
 
+// Unlike `read_file`, this follows a link.
+fn issued_text(label: Str) -> Text? {
+  path: Path = "issued/{label}.txt"
+  main_host().run_function(() => if io.exists(path) { some(io.read_text(path)) } else { none })
+}
+
 // Checks that the runs, the last of which was on its own, billed January to March once each.
 fn check_billed_once(runs: [CommandResult]) {
   for run in runs {
@@ -93,13 +99,13 @@ fn check_billed_once(runs: [CommandResult]) {
   var billed = ""
   for at, line in named.sorted() {
     label = "INV-{(at + 1).zero_pad(6)}"
-    invoice = read_file("issued/{label}.txt") else ""
+    invoice = issued_text(label) else ""
     expect line.starts_with(label) and invoice.ends_with(" EUR {line.last_bytes(5)}\n")
     expect (read_file("sent/{label}.txt") else invoice) == invoice
     billed.add(invoice)
   }
 
-  expect read_file("issued/INV-{(named.size + 1).zero_pad(6)}.txt") is none
+  expect issued_text("INV-{(named.size + 1).zero_pad(6)}") is none
   for month in 1..=3 { expect billed.count("web, 2026-0{month}-01 to") == 1 }
 }
 
@@ -113,7 +119,7 @@ test "whenever the folder is disturbed, overlapping runs bill each period once" 
     if has_history { runs.push(run_command("issue --today 2026-01-01")) }
     (first, overlapping) = sim.pause_at_file_operation(
       operation,
-      10s,
+      1s,
       () => run_command("issue --today 2026-02-01"),
       _ => {
         main_host().run_function(() => disturbance.apply())
@@ -126,4 +132,30 @@ test "whenever the folder is disturbed, overlapping runs bill each period once" 
     expect first.exit_code == 0 or second.exit_code == 0
     check_billed_once(runs + [first, second, run_command("issue --today 2026-03-01")])
   })
+}
+
+test "a run that's overtaken says why it issued nothing" with scenarios {
+  (is_moved, reason) =
+    each((true, "issued/ was moved or replaced"), (false, "history.json was changed"))
+  var messages = Set<Text>()
+  for operation in 1..=max_file_operations {
+    with_tool(() => {
+      _ = run_command("issue --today 2026-01-01")
+      saved = read_file("history.json") else panic("it has been saved")
+      (result, _) = sim.pause_at_file_operation(
+        operation,
+        1s,
+        () => run_command("issue --today 2026-02-01"),
+        _ => if is_moved {
+          main_host().run_function(() => io.rename("issued", "sent"))
+        } else {
+          write_file("history.json", saved + "\n")
+        },
+      )
+
+      messages.add(result.stderr)
+    })
+  }
+
+  expect messages.has("invoices: {reason} during this run, so it issued nothing. Run it again.\n")
 }
