@@ -461,13 +461,15 @@ test "any name, address or payment detail is printed whole, or else its line is 
   }
 }
 
-fn write_start(date: Str) {
+// The first of these is line 5.
+fn write_dated_lines(lines: Str) {
   write_file(
     "agreements.txt",
-    "firm Northwind\ncurrency EUR\ncustomer a A Ltd\n  agreement web monthly\n"
-      + "    {date} start Basic at 30.00\n",
+    "firm Northwind\ncurrency EUR\ncustomer a A Ltd\n  agreement web monthly\n    {lines}\n",
   )
 }
+
+fn write_start(date: Str) { write_dated_lines("{date} start Basic at 30.00") }
 
 fn old_warning(names: Str) -> Text {
   "this run would invoice or credit periods that ended more than 180 days before its date: "
@@ -564,5 +566,34 @@ test "neither option stands in for the other, and a run names all that it lacks"
     expect run_command("issue --allow-old --credit-removed").exit_code == 0
     expect preview.stdout.split_text("-".repeat(72) + "\n")[..2]
       == [contents("issued/INV-000002.txt")[..], contents("issued/CRN-000001.txt")[..]]
+  })
+}
+
+test "a second price on a line stops the run" with scenarios {
+  (lines, number) = each(
+    ("start Basic at 30.00 #was at 25.00", 5),
+    ("start Basic at 30.00 2026-03-01 change Pro at 50.00", 5),
+    ("start Basic at 30.00\n2026-06-01 change Pro at 50.00, was at 45.00", 6),
+    ("start Desk at 12 High St at 40.00\n2026-01-01 cancel", 5),
+  )
+  with_tool(() => {
+    write_dated_lines("2026-01-01 {lines}")
+    result = run_command("{each("issue", "preview")} --today 2026-01-01")
+    expect result.exit_code == 1 and result.stdout == ""
+    expect result.stderr.starts_with("invoices: agreements.txt:{number}: ")
+    expect read_file("history.json") is none
+  })
+}
+
+test "a plan's name may have `at` before a word, and a comment may have a price" with scenarios {
+  with_tool(() => {
+    write_dated_lines("2026-01-01 start Support at home 24/7 at 30.00 # was at 25.00")
+    expect run_command("issue --today 2026-01-01") == CommandResult {
+      stdout: """
+        INV-000001  A Ltd                                                  30.00
+        Issued 1 invoice for EUR 30.00. The files are in issued/.
+
+        """,
+    }
   })
 }
