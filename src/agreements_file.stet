@@ -263,6 +263,15 @@ fn Parser.read_date(self, word: Str) -> InputDate {
 // The word "at" keeps a price such as "1 200" from being read as part of a name and a smaller
 // price.
 fn Parser.read_plan(self, words: [Str]) -> Plan {
+  // The harm to rule out: a line gives two prices, and one of them is charged.
+  claim if succeeds {
+    every i in 1..words.size {
+      if words[i - 1] == "at" and read_price(words[i]) is some(given) {
+        i == words.size - 1 and result.price == given
+      }
+    }
+  }
+
   if words.size < 3 or words[words.size - 2] != "at" {
     fail @mistake("expected a plan and its price, such as `Basic hosting at 100.00`")
   }

@@ -73,6 +73,43 @@ test "a price that could be misread is refused" {
     == "6: expected a plan and its price, such as `Basic hosting at 100.00`"
 }
 
+table PlanWord | spelling: Str | may_follow_at: Bool {
+  at           | "at"          | true
+  capital_at   | "At"          | true
+  ends_in_at   | "flat"        | true
+  remark       | "#was"        | true
+  numbered     | "#4"          | true
+  dotted       | ".net"        | true
+  other_digit  | "٣"           | true
+  price        | "25.00"       | false
+  zero         | "0"           | false
+  bare_cents   | ".50"         | false
+  listed_price | "50.00,"      | false
+  hours        | "9am"         | false
+  day          | "2026-03-01"  | false
+}
+
+// A word that's none is `at`, so that it comes up often.
+type PlanWords = List<PlanWord?> where 1 <= it.size <= 6
+
+test "a plan is read whole with its one price, or else its line is refused" (drawn: PlanWords) {
+  words = drawn.map(word => word else :at)
+  name = words.map(word => word.spelling).join(each(" ", "\t", "\u{a0} "))
+  var is_clear = true
+  for i in 1..words.size {
+    if words[i - 1] is :at and not words[i].may_follow_at { is_clear = false }
+  }
+
+  above = each("2026-02-01 pause\n2026-01-01 start", "2026-01-01 start Old at 1\n2026-02-01 change")
+  text = "{heading}{above} {name} at 30.00{each("", " # was at 25.00")}\n2026-03-01 cancel"
+  if is_clear {
+    plan = Plan { name: words.map(word => word.spelling).join(" "), price: 30 }
+    expect parse(text).agreements[0].changes.any(change => change.status == :active(plan))
+  } else {
+    expect mistake_in(text).starts_with("6: a plan's name can't have `at ")
+  }
+}
+
 test "events that contradict each other are refused" {
   expect mistake_after_start("2025-12-31 cancel") == "6: the agreement hasn't started by 2025-12-31"
   expect mistake_after_start("2026-02-01 resume") == "6: by 2026-02-01, the agreement isn't paused"
