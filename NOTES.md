@@ -1,7 +1,9 @@
 # Notes
 
 ## Open questions
-None.
+- Should `at .50` be allowed in a plan's name? The rule for names only refuses `at` before a digit,
+  but `.50` is read as a price, so `Basic at .50 #was at .25` would break rule 16. For now it's
+  refused, and so is `Gauge at .45 at 30.00`.
 
 ## Rules that must always hold
 1. After a run, my invoices minus my credit notes equal what my agreements now say, to the cent,
@@ -28,6 +30,7 @@ None.
 14. An invoice's due date is its own date plus its customer's terms, which are their own or else the
     firm's. With no terms it has no due date, and a credit note never has one.
 15. Terms and payment details never change an amount.
+16. A dated line that gives `at` and a price twice, outside a comment, is refused.
 
 ## Other rules
 - A period is billed in advance, and changes already entered for later in that period count at once.
@@ -66,6 +69,7 @@ None.
   cost nothing.
 - Editing an agreement's frequency or billing day credits the old periods in full, and invoices the
   new ones. Without `renewing`, the start date is the billing day.
+- Only a lower-case `at` comes before a price, so a plan may be called `Desk At 12 High St`.
 - Any mistake in the agreements stops the whole run, and the first one found is reported.
 - Years run from 0001 to 9998, but a return's range may have any date. A price has only digits and
   at most two decimal places, and a rate only digits and at most three, with no `%`.

@@ -100,6 +100,11 @@ these limits:
 - A `firm`, `customer`, `address` or `pay` line can't have a comment, and a lone `#` on one stops
   `issue` and `preview`. Write `Suite #4`, or put the comment on a line of its own. A `#` that
   touches a word is printed with the rest of the line, so `#late payer` would be too.
+- In a plan's name, the word `at` may not be followed by a word that begins with a digit from 0 to
+  9, or by a price such as `.50`, since nobody could tell which price is meant. So
+  `Basic at 30.00 #was at 25.00` and `Desk at 12 High St at 40.00` stop `issue` and `preview`, even
+  if the agreement has ended. `Support at home at 30.00 # was at 25.00` is fine. Rewording a plan
+  issues nothing.
 - Periods are billed in advance. One costs the average of its days' prices, to the nearest cent.
 - The file describes the past too. Editing an old price corrects every period billed at it, so for a
   price rise, add a `change`. To go from monthly to yearly, cancel and start a new agreement.
@@ -235,8 +240,9 @@ Safeguards:
 These are only tested:
 - Reading the agreements: accepting the right lines, refusing the rest, such as an id that's used
   twice, and giving each line to the right heading. That includes whose the terms and the payment
-  details are, and which `taxed` line covers each agreement. Only one step is proved: storing a
-  `terms` or a `pay` line changes nothing else that has been read.
+  details are, and which `taxed` line covers each agreement. Only two steps are proved. Storing a
+  `terms` or a `pay` line changes nothing else that has been read. And once a `start` or a `change`
+  is split into words, without its comment, it's refused if it has `at` and a price twice.
 - That a name, an address or a line of payment details is printed whole, or else it's refused.
 - That a run goes ahead if it has the options that it needs, and what the warnings name.
 - That a quarter is three months and a year twelve. The proofs take that from the code's own table.

@@ -278,8 +278,21 @@ fn Parser.read_plan(self, words: [Str]) -> Plan {
 
   word = words[words.size - 1]
   price = read_price(word) else fail @mistake("{word} isn't a price from 0.00 to {max_price}")
-  Plan { name: words[..words.size - 2].join(" "), price }
+  name = words[..words.size - 2]
+  for i in 1..name.size {
+    if name[i - 1] == "at" and could_be_price(name[i]) {
+      fail @mistake(
+        "a plan's name can't have `at {name[i]}`, since that could be its price, so reword the "
+          + "name, begin a comment with a lone #, or give each date a line of its own"
+      )
+    }
+  }
+
+  Plan { name: name.join(" "), price }
 }
+
+// A price such as ".50" doesn't begin with a digit.
+fn could_be_price(word: Str) -> Bool { word[0].is_digit() or read_price(word) is not none }
 
 fn read_days(word: Str) -> Terms? { Terms.of(try word.parse_digits(10)) }
 
