@@ -244,3 +244,58 @@ test "a missing date or a backwards range is a wrong command line" with scenario
     expect result.exit_code == 2 and result.stdout == ""
   })
 }
+
+const two_agreements = """
+  firm Northwind
+    taxed VAT
+  currency EUR
+  tax VAT
+    2020-01-01 rate 20
+  tax Export
+    2020-01-01 rate 0
+  customer a A Ltd
+    agreement web monthly
+      2026-01-01 start Basic at 30.00
+    agreement mail monthly
+      2026-01-01 start Mail at 10.00
+
+  """
+
+test "a `taxed` below a customer's agreements stops the run, even if the last has ended"
+    with scenarios {
+  with_agreements(
+    two_agreements + "{each("", "2026-01-01 cancel")}\n  # sold abroad\n  taxed Export\n",
+    () => {
+      expect run_command("{each("issue", "preview")} --today 2026-01-01") == CommandResult {
+        exit_code: 1,
+        stderr: "invoices: agreements.txt:15: `taxed` can't follow an agreement's dated lines, so move "
+          + "it above the customer's first agreement, or above this agreement's dated lines\n",
+      }
+
+      expect read_file("history.json") is none
+    },
+  )
+}
+
+test "a customer's `taxed` covers each of their agreements that has none" with scenarios {
+  text = two_agreements.replace("A Ltd\n", "A Ltd\ntaxed Export\n")
+    + "agreement desk monthly\ntaxed VAT\n2026-01-01 start Desk at 50.00\n"
+  with_agreements(text, () => {
+    expect run_command("issue --today 2026-01-01") == CommandResult {
+      stdout: """
+        INV-000001  A Ltd                                                 100.00
+        Issued 1 invoice for EUR 100.00. The files are in issued/.
+
+        """,
+    }
+
+    expect run_command("tax --from 2026-01-01 --to 2026-03-31") == CommandResult {
+      stdout: """
+        Export at 0% on 40.00                                               0.00
+        VAT at 20% on 50.00                                                10.00
+        Total tax                                                      EUR 10.00
+
+        """,
+    }
+  })
+}
