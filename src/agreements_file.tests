@@ -213,6 +213,47 @@ test "an agreement's tax outranks its customer's, which outranks the firm's" {
   }
 }
 
+// Each agreement has a `start`, and that many more dated lines.
+type ExtraLines = Int where 0 <= it <= 2
+type Deals = List<ExtraLines> where it.size <= 3
+type Customers = List<Deals> where 1 <= it.size <= 3
+
+test "wherever a `taxed` is put, it covers all that's under its heading or is refused" (
+  customers: Customers,
+) {
+  // Each line comes with the start of the ids that a `taxed` below it has to cover, if it may be
+  // there.
+  var lines = List<(Text, Text?)>()
+  for customer, deals in customers {
+    lines.push(("customer c{customer} C", "c{customer}"))
+    for deal, extra in deals {
+      lines.push(("agreement c{customer}-{deal} monthly", "c{customer}-{deal}"))
+      for month in reverse 2..2 + extra {
+        lines.push(("2026-0{month}-01 change Pro at {month}", none))
+      }
+
+      lines.push(("2026-01-01 start Basic at 10", none))
+    }
+  }
+
+  between = each("", "# sold abroad", "currency EUR")
+  top = "firm N\ntaxed VAT\n{vat}tax Export\n2026-01-01 rate 0\n"
+  bottom = if between == "currency EUR" { "" } else { "currency EUR" }
+  for at, (_, covered) in lines {
+    var written = lines.map(line => copy line.0)
+    written.insert(at + 1, "{between}\n  taxed Export")
+    text = "{top}{written.join("\n")}\n{bottom}"
+    if covered is some(prefix) {
+      for agreement in parse(text).agreements {
+        expect agreement.tax?.name
+          == if agreement.id.starts_with(prefix) { "Export" } else { "VAT" }
+      }
+    } else {
+      expect mistake_in(text).starts_with("{at + 9}: `taxed` can't follow an agreement's dated")
+    }
+  }
+}
+
 test "a rate that could be misread is refused" {
   rate = each("-1", "+5", "100.001", "5.5555", "5.0000", "5,5", "20%", "1e1", ".", "1.2.3")
   expect mistake_after_start("tax VAT\n2026-01-01 rate {rate}")
