@@ -92,7 +92,7 @@ these limits:
 | `DATE cancel` | Ends the agreement. No line may be dated after it. |
 | `tax NAME` | A heading for a tax's rates, with a one-word name. It may be below the lines that use it. |
 | `DATE rate PERCENT` | The tax's rate from that day, from 0 to 100, with at most three decimals. |
-| `taxed NAME` | The tax for the firm, customer or agreement just above. |
+| `taxed NAME` | The tax for the firm, customer or agreement just above. It goes before any dated line. |
 
 - A date is the first day on which its line applies, so `2026-04-01 cancel` makes March 31 the last
   day that's charged. Dated lines may be in any order.
@@ -164,6 +164,9 @@ customer bo Bo's Bakery
 
 - An agreement's own `taxed` outranks its customer's, which outranks the firm's. Once any tax is
   defined, every agreement needs one of the three. For exempt sales, use a tax whose rate is 0.
+- A `taxed` line that follows any of an agreement's dated lines, with no heading between, stops
+  `issue` and `preview`, even if the agreement has ended. Move it above the customer's first
+  agreement, or above this agreement's dated lines. Moving an agreement's own up issues nothing.
 - Prices exclude tax. A whole period takes the rate of the day on which it comes due, whenever it's
   invoiced. Before its tax's first rate it's untaxed, so registering leaves the past alone.
 - A period's tax is its cost times its rate, and half a cent rounds up.

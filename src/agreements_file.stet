@@ -213,6 +213,14 @@ fn Parser.read_taxed(edit self, words: [Str]) {
     fail @mistake("`taxed` goes under the firm, a customer or an agreement")
   }
 
+  // There it could be meant for the agreement or for the whole customer.
+  if @section is :agreement(_, _) and not @drafts[@drafts.size - 1].events.is_empty() {
+    fail @mistake(
+      "`taxed` can't follow an agreement's dated lines, so move it above the customer's first "
+        + "agreement, or above this agreement's dated lines"
+    )
+  }
+
   if @taxed.get(@section) is some(first) {
     fail @mistake("this heading already has a `taxed`, on line {first.line}")
   }

@@ -183,8 +183,8 @@ const taxed_sample = """
     2020-01-01 rate 20.0
   customer a A Ltd
     agreement news monthly
-      2026-01-05 start Digest at 10
       taxed Reduced  # printed matter
+      2026-01-05 start Digest at 10
     agreement web monthly
       2026-01-05 start Basic at 10
   customer b B Inc
@@ -263,11 +263,11 @@ test "a rate that could be misread is refused" {
 }
 
 const vat = "tax VAT\n2026-01-01 rate 20\n"
+const taxed_agreement = heading + "taxed VAT\n2026-01-01 start Basic at 10\n"
 
 test "a tax that's repeated, incomplete or out of place is refused" {
   expect mistake_after_start(vat + vat) == "8: there's already a tax VAT"
-  expect mistake_after_start("taxed VAT\ntax GST\n{vat}")
-    == "7: GST needs a line `DATE rate PERCENT`"
+  expect mistake_in("{taxed_agreement}tax GST\n{vat}") == "7: GST needs a line `DATE rate PERCENT`"
   expect mistake_after_start("{vat}2025-01-01 rate 19\n2026-01-01 rate {each("20", "21")}")
     == "9: VAT already has a rate from 2026-01-01"
   expect mistake_after_start(each("tax", "tax Sales tax")).starts_with("6: expected `tax NAME`")
@@ -278,11 +278,11 @@ test "a tax that's repeated, incomplete or out of place is refused" {
 }
 
 test "a `taxed` that's unknown, repeated, out of place or missing is refused" {
-  expect mistake_after_start("taxed VAT") == "6: there's no tax VAT"
-  expect mistake_after_start("taxed VAT\ncustomer bo Bo\ntaxed vat\n{vat}")
-    == "8: there's no tax vat"
-  expect mistake_after_start("taxed VAT\ntaxed VAT\n{vat}")
-    == "7: this heading already has a `taxed`, on line 6"
+  expect mistake_in(taxed_agreement) == "5: there's no tax VAT"
+  expect mistake_in("{taxed_agreement}customer bo Bo\ntaxed vat\n{vat}") == "8: there's no tax vat"
+  expect mistake_in("{heading}taxed VAT\ntaxed VAT\n{vat}")
+    == "6: this heading already has a `taxed`, on line 5"
+  expect mistake_in("{taxed_agreement}taxed VAT\n{vat}").starts_with("7: `taxed` can't follow")
   expect mistake_in("{each("firm N", "customer a A")}\ntaxed A\naddress Leeds\ntaxed B")
     == "4: this heading already has a `taxed`, on line 2"
   expect mistake_after_start(each("taxed", "taxed at 20")).starts_with("6: expected `taxed NAME`")

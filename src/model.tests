@@ -117,7 +117,7 @@ fn Deal.timeline(self) -> List<Entry> {
 fn amount_text(cents: Int) -> Text { "{cents / 100}.{(cents % 100).zero_pad(2)}" }
 
 // The lines are written in the order in which they were entered, so a late one is at the bottom.
-fn Deal.written(self, slot: Int) -> Text {
+fn Deal.written(self, slot: Int, tax: TaxName?) -> Text {
   var heading = "agreement deal{slot} {@cycle.word}"
   if @renewal is some(renewal) {
     heading.add(" renewing 2020-{renewal.month.zero_pad(2)}-{renewal.day.zero_pad(2)}")
@@ -137,7 +137,7 @@ fn Deal.written(self, slot: Int) -> Text {
   start = "{date_of(@start.day())} start First at {amount_text(@price)}"
   lowest = @events.find_where(pair => pair.0 == 0) else lines.size
   lines.insert(if @is_start_at_bottom { lowest } else { 0 }, start)
-  "{heading}\n{lines.join("\n")}\n"
+  "{heading}\n{taxed_line(tax)}{lines.join("\n")}\n"
 }
 
 fn Deal.renews_on(self, day: Int) -> Bool {
@@ -233,8 +233,7 @@ fn agreements_text(deals: Map<Int, Deal>, regime: Regime?, payment: Payment) -> 
     if regime is some(taxes) { text.add(taxed_line(taxes.customers[Int(customer)])) }
     for slot, deal in deals {
       if deal.customer != customer { continue }
-      text.add(deal.written(slot))
-      if regime is some(taxes) { text.add(taxed_line(taxes.deals[slot])) }
+      text.add(deal.written(slot, if regime is some(taxes) { taxes.deals[slot] } else { none }))
     }
   }
 

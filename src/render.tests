@@ -132,7 +132,8 @@ test "rows go by character code and then by rate, and add up their lines' tax" {
 }
 
 test "both lines for a change of tax say why" {
-  versions: List<Text> = [acme, "{acme}\ntaxed VAT\ntax VAT\n2026-04-01 rate 20"]
+  with_tax = acme.replace("2026-03-31 start", "taxed VAT\n2026-03-31 start")
+  versions: List<Text> = [acme, "{with_tax}\ntax VAT\n2026-04-01 rate 20"]
   expect last_document(versions, "2026-04-02").ends_with("""
     web, 2026-04-01 to 2026-04-30                                   3,100.00
         Its tax has changed from none to VAT at 20%

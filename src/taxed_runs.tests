@@ -299,3 +299,39 @@ test "a customer's `taxed` covers each of their agreements that has none" with s
     }
   })
 }
+
+// An earlier version issued this, from a name and a `taxed` line that are now mistakes.
+const desk_history = """
+  \{"checksum": 3035266029, "documents": [\{
+    "kind": "invoice", "number": 1, "date": "2026-01-01", "currency": "EUR",
+    "firm": \{"name": "Northwind", "address": []},
+    "customer": "a", "recipient": \{"name": "A Ltd", "address": []},
+    "lines": [\{
+      "agreement": "desk", "period": \{"from": "2026-01-01", "until": "2026-02-01"},
+      "amount": 40.00, "reasons": ["Desk at 12 High St at 40.00, for the whole period"],
+      "tax": \{"rate": \{"name": "VAT", "percent": 20.000}, "amount": 8.00}
+    }]
+  }]}
+  """
+
+test "a document from lines that are now mistakes stays, and mending them issues nothing"
+    with scenarios {
+  mended = """
+    firm Northwind
+    currency EUR
+    tax VAT
+      2020-01-01 rate 20
+    customer a A Ltd
+      agreement desk monthly
+        taxed VAT
+        2026-01-01 start Desk, 12 High St at 40.00
+    """
+  with_agreements(mended, () => {
+    write_file("history.json", desk_history)
+    expect run_command("issue --today 2026-01-02").stdout
+      == "Writing issued/INV-000001.txt, which is missing.\nNothing to issue through 2026-01-02.\n"
+    expect read_file("history.json") == desk_history
+    expect (read_file("issued/INV-000001.txt") else "").contains("Desk at 12 High St at 40.00,")
+    expect run_command(whole_return).stdout.ends_with(" EUR 8.00\n")
+  })
+}
