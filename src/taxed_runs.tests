@@ -335,3 +335,25 @@ test "a document from lines that are now mistakes stays, and mending them issues
     expect run_command(whole_return).stdout.ends_with(" EUR 8.00\n")
   })
 }
+
+test "there's no return without a history" with scenarios {
+  folder_state = each("empty", "never run", "nothing due", "history lost")
+  with_agreements(agreements, () => {
+    match folder_state {
+      "empty" => remove_file("agreements.txt")
+      "nothing due" => expect run_command("issue --today 2026-01-04").exit_code == 0
+      "history lost" => {
+        _ = run_command("issue --today 2026-01-05")
+        remove_file("history.json")
+      }
+      else => {}
+    }
+
+    expect run_command("tax --from 2026-01-01 --to 2026-03-31") == CommandResult {
+      exit_code: 1,
+      stderr: "invoices: there's no history.json here, so there's no record to make a return from\n",
+    }
+
+    expect read_file("history.json") is none
+  })
+}
