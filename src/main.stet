@@ -156,9 +156,19 @@ claim before folder.lock { was_asked_to_issue() }
 claim before folder.save_history(_, _) { was_asked_to_issue() }
 claim before folder.write_missing_documents(_, _) { was_asked_to_issue() }
 
+// A return is only made from all the documents of a history that was read from its file.
+claim before render.tax_return(documents, _, _) {
+  last history_file.decode returned saved and saved.documents == documents
+}
+
+spec fn was_asked_for_return() -> Bool {
+  last cli.read<Options>(_, _, _, _, _) returned options and options.command is :tax(_)
+}
+
 fn main() -> u8 {
   // So what `issue` claims of its success holds whenever that command exits with 0.
   claim if result == 0 { not was_asked_to_issue() or issue returned _ }
+  claim if result == 0 { not was_asked_for_return() or history_file.decode returned _ }
 
   options = cli.read<Options>("invoices") catch e { return cli.report(e) }
   run(options) catch e {
