@@ -31,6 +31,7 @@
     firm's. With no terms it has no due date, and a credit note never has one.
 15. Terms and payment details never change an amount.
 16. A dated line that gives `at` and a price twice, outside a comment, is refused.
+17. A return only succeeds if it has read a history.
 
 ## Other rules
 - A period is billed in advance, and changes already entered for later in that period count at once.

@@ -188,7 +188,8 @@ Total tax                                                       EUR 6.00
 ```
 
 That's the invoices minus the credit notes that are dated in the range, with both ends included. The
-command doesn't read the agreements, and changes nothing.
+command doesn't read the agreements, and changes nothing. If there's no `history.json` in the
+folder, it says so and exits with 1, even for a firm that has issued nothing yet.
 
 ## What's proved, and what's tested
 The proofs stop at text and at the disk. They start from the agreements and the history as they were
@@ -231,6 +232,8 @@ Documents:
   in its range. A document's rows add up its own lines in the same way.
 - The returns for adjoining ranges add up to the return for the whole, if nothing is issued between
   asking for them. A later run whose date is in a range can still add to that range's return.
+- `tax` only succeeds if it has read a history, and its return is made from all of that history's
+  documents.
 - If the text that's made for `history.json` is accepted again, it gives the same documents.
 
 Safeguards:
@@ -252,7 +255,7 @@ These are only tested:
 - All that's printed: each line's period, amount, tax and explanation, which rows are shown and in
   what order, the due date, the payment details, and a return's `Total tax`. Tests make random edits
   and runs, and compare that text with a separate day-by-day model.
-- That `tax` adds up the whole history over the range that you gave.
+- That `tax` uses the range that you gave, and goes ahead whenever there's a sound history.
 - That a folder from before there was tax or payment terms still opens, and that its documents count
   as untaxed.
 - That a preview shows what a run issues, and that a run gives a customer at most one invoice and

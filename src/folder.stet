@@ -32,12 +32,29 @@ pub fn lock() -> Turn {
   Turn { issued, lock: held, history: file_changes.snapshot("history.json") }
 }
 
-// Fails unless the history agrees with the files in issued/. If a file had no record, its number
-// would be used again, and if its record had another amount, the difference would be billed.
+// For a run, which may be the first.
 pub fn load_history() -> History {
   // A run saves the history before it writes files, so in this order a preview needs no lock.
   names = names_in_issued()
-  history = read_history()
+  history = read_history() else History.new()
+  check_matches_issued(history, names)
+  history
+}
+
+// For a return, which would look like a nil one if it took a missing history to be empty.
+pub fn load_saved_history() -> History {
+  names = names_in_issued()
+  history = read_history() else fail Problem {
+    message: "there's no history.json here, so there's no record to make a return from",
+  }
+
+  check_matches_issued(history, names)
+  history
+}
+
+// Fails unless the history agrees with the files in issued/. If a file had no record, its number
+// would be used again, and if its record had another amount, the difference would be billed.
+fn check_matches_issued(history: History, names: [Text]) {
   for name in names {
     if is_unrecorded(name, history) {
       fail Problem {
@@ -47,7 +64,6 @@ pub fn load_history() -> History {
   }
 
   for document in history.documents { check_matches_file(document) }
-  history
 }
 
 // A document may have no file, since a run can be cut off before it has written them all.
@@ -61,8 +77,8 @@ fn check_matches_file(document: Document) {
   }
 }
 
-fn read_history() -> History {
-  if not io.exists("history.json") { return History.new() }
+fn read_history() -> History? {
+  if not io.exists("history.json") { return none }
   history_file.decode(io.read("history.json"))
 }
 

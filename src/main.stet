@@ -289,5 +289,5 @@ fn print_tax_return(from: Date, to: Date) {
   claim never uses files except [files.read]
   claim folder.load_agreements never called
 
-  io.write_stdout(render.tax_return(folder.load_history().documents, from, to))
+  io.write_stdout(render.tax_return(folder.load_saved_history().documents, from, to))
 }

@@ -348,7 +348,15 @@ fn check_closing(document: Printed, payment: Payment, today: Int) {
 }
 
 fn check_return(issued: [Printed], from: Date, to: Date) {
-  lines = run_command("tax --from {from} --to {to}").stdout.lines().map(line => copy line)
+  result = run_command("tax --from {from} --to {to}")
+  if issued.is_empty() {
+    expect result.exit_code == 1 and result.stdout == ""
+    expect result.stderr.contains("there's no history.json here")
+    return
+  }
+
+  expect result.exit_code == 0
+  lines = result.stdout.lines().map(line => copy line)
   items = issued.filter(each => from <= each.date <= to).flat_map(each => copy each.items)
   if items.is_empty() {
     expect lines == ["No documents from {from} to {to}."]

@@ -192,10 +192,6 @@ const whole_return = "tax --from 0001-01-01 --to 9999-12-31"
 
 test "a return needs only the history, and writes nothing" with scenarios {
   with_agreements(agreements, () => {
-    expect run_command(whole_return)
-      == CommandResult { stdout: "No documents from 0001-01-01 to 9999-12-31.\n" }
-    expect read_file("history.json") is none
-
     _ = run_command("issue --today 2026-01-05")
     saved = read_file("history.json")
     remove_file("agreements.txt")
@@ -349,7 +345,8 @@ test "there's no return without a history" with scenarios {
       else => {}
     }
 
-    expect run_command("tax --from 2026-01-01 --to 2026-03-31") == CommandResult {
+    range = each("tax --from 2026-01-01 --to 2026-03-31", whole_return)
+    expect run_command(range) == CommandResult {
       exit_code: 1,
       stderr: "invoices: there's no history.json here, so there's no record to make a return from\n",
     }
