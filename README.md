@@ -92,7 +92,7 @@ these limits:
 | `DATE cancel` | Ends the agreement. No line may be dated after it. |
 | `tax NAME` | A heading for a tax's rates, with a one-word name. It may be below the lines that use it. |
 | `DATE rate PERCENT` | The tax's rate from that day, from 0 to 100, with at most three decimals. |
-| `taxed NAME` | The tax for the firm, customer or agreement just above. It goes before any dated line. |
+| `taxed NAME` | The tax for the firm, customer or agreement just above, but not below a dated line. |
 
 - A date is the first day on which its line applies, so `2026-04-01 cancel` makes March 31 the last
   day that's charged. Dated lines may be in any order.

@@ -1,4 +1,7 @@
 # Reviews
+Both bugs below have been fixed since. So have three of the points for the owner: a remark that
+became the price, a `taxed` below a customer's agreements, and a nil return with no history. The
+owner accepts the other points as they stand.
 
 ## 2027-01-07, a second look
 This looked where the review below didn't, at the same code. One more bug, which also needs an

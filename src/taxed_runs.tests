@@ -259,18 +259,16 @@ const two_agreements = """
 
 test "a `taxed` below a customer's agreements stops the run, even if the last has ended"
     with scenarios {
-  with_agreements(
-    two_agreements + "{each("", "2026-01-01 cancel")}\n  # sold abroad\n  taxed Export\n",
-    () => {
-      expect run_command("{each("issue", "preview")} --today 2026-01-01") == CommandResult {
-        exit_code: 1,
-        stderr: "invoices: agreements.txt:15: `taxed` can't follow an agreement's dated lines, so move "
-          + "it above the customer's first agreement, or above this agreement's dated lines\n",
-      }
+  ending = each("", "2026-01-01 cancel")
+  with_agreements("{two_agreements}{ending}\n  # sold abroad\n  taxed Export\n", () => {
+    expect run_command("{each("issue", "preview")} --today 2026-01-01") == CommandResult {
+      exit_code: 1,
+      stderr: "invoices: agreements.txt:15: `taxed` can't follow an agreement's dated lines, so "
+        + "move it above the customer's first agreement, or above this agreement's dated lines\n",
+    }
 
-      expect read_file("history.json") is none
-    },
-  )
+    expect read_file("history.json") is none
+  })
 }
 
 test "a customer's `taxed` covers each of their agreements that has none" with scenarios {
@@ -348,7 +346,8 @@ test "there's no return without a history" with scenarios {
     range = each("tax --from 2026-01-01 --to 2026-03-31", whole_return)
     expect run_command(range) == CommandResult {
       exit_code: 1,
-      stderr: "invoices: there's no history.json here, so there's no record to make a return from\n",
+      stderr: "invoices: there's no history.json here, "
+        + "so there's no record to make a return from\n",
     }
 
     expect read_file("history.json") is none
