@@ -4,6 +4,9 @@ import server/scenarios {
   CommandResult, check_all_or_nothing, check_concurrent, main_host, read_file, remove_file,
   run_command, start_command, write_file,
 }
+import ./run_helpers {
+  contents, one_agreement, previewed, refused, with_agreements, without_checksum,
+}
 
 const agreements = """
   firm Northwind
@@ -17,16 +20,8 @@ const agreements = """
 
   """
 
-fn with_tool(scene: fn()) {
-  scenarios.run(main, autostart: false, files: [("agreements.txt", agreements)], scene)
-}
-
-fn refused(message: Str) -> CommandResult {
-  CommandResult { exit_code: 1, stderr: "invoices: {message}\n" }
-}
-
 test "a preview explains what's due" with scenarios {
-  with_tool(() => {
+  with_agreements(agreements, () => {
     expect run_command("preview --today 2020-03-31")
       == CommandResult { stdout: "Nothing to issue through 2020-03-31.\n" }
     expect run_command("preview --today 2020-04-01") == CommandResult {
@@ -51,7 +46,7 @@ test "a preview explains what's due" with scenarios {
 }
 
 test "agreements that are wrong or missing are reported" with scenarios {
-  with_tool(() => {
+  with_agreements(agreements, () => {
     write_file("agreements.txt", agreements + "2020-04-31 cancel\n")
     expect run_command("preview")
       == refused("agreements.txt:9: 2020-04-31 isn't a date, such as 2026-01-31")
@@ -64,17 +59,15 @@ test "agreements that are wrong or missing are reported" with scenarios {
 }
 
 test "a wrong command line exits with 2" with scenarios {
-  with_tool(() => {
+  with_agreements(agreements, () => {
     expect run_command(
       each("", "bill", "preview --today 2020-02-30", "preview --today 9999-01-01")
     ).exit_code == 2
   })
 }
 
-fn contents(path: Str) -> Text { read_file(path) else panic("{path} is missing") }
-
 test "a run issues what the preview showed, and a rerun issues nothing" with scenarios {
-  with_tool(() => {
+  with_agreements(agreements, () => {
     preview = run_command("preview --today 2020-05-05").stdout
     expect read_file("history.json") is none
     expect run_command("issue --today 2020-05-05") == CommandResult {
@@ -86,8 +79,8 @@ test "a run issues what the preview showed, and a rerun issues nothing" with sce
         """,
     }
 
-    expect preview.split_text("-".repeat(72) + "\n")[..2]
-      == [contents("issued/INV-000001.txt")[..], contents("issued/INV-000002.txt")[..]]
+    expect previewed(preview)
+      == [contents("issued/INV-000001.txt"), contents("issued/INV-000002.txt")]
 
     saved = contents("history.json")
     expect run_command("{each("issue", "preview")} --today 2020-05-05")
@@ -97,7 +90,7 @@ test "a run issues what the preview showed, and a rerun issues nothing" with sce
 }
 
 test "a backdated cancellation gets a credit note, and leaves the invoice alone" with scenarios {
-  with_tool(() => {
+  with_agreements(agreements, () => {
     _ = run_command("issue --today 2020-05-01")
     invoice = contents("issued/INV-000001.txt")
     write_file("agreements.txt", agreements + "2020-04-21 cancel\n")
@@ -109,7 +102,7 @@ test "a backdated cancellation gets a credit note, and leaves the invoice alone"
 }
 
 test "a lost file is written again as it was, whatever the agreements now say" with scenarios {
-  with_tool(() => {
+  with_agreements(agreements, () => {
     _ = run_command("issue --today 2020-04-01")
     invoice = contents("issued/INV-000001.txt")
     remove_file("issued/INV-000001.txt")
@@ -120,13 +113,8 @@ test "a lost file is written again as it was, whatever the agreements now say" w
   })
 }
 
-// Returns the history as the program saved it before it had checksums.
-fn without_checksum(history: Str) -> Text {
-  history.lines().filter(line => not line.contains(`"checksum"`)).join("\n")
-}
-
 test "a damaged history is refused, and left as it is" with scenarios {
-  with_tool(() => {
+  with_agreements(agreements, () => {
     _ = run_command("issue --today 2020-04-01")
     saved = each(contents("history.json"), without_checksum(contents("history.json")))
     remove_file("issued/INV-000001.txt")  // The damage has to show without this to compare with.
@@ -145,7 +133,7 @@ test "a damaged history is refused, and left as it is" with scenarios {
 }
 
 test "an amount that's been changed in the history isn't billed again" with scenarios {
-  with_tool(() => {
+  with_agreements(agreements, () => {
     _ = run_command("issue --today 2020-06-01")
     damaged = contents("history.json").replace(`"amount": 30.00`, `"amount": 3.00`)
     command = "{each("issue", "preview")} --today 2020-06-01"
@@ -165,7 +153,7 @@ test "an amount that's been changed in the history isn't billed again" with scen
 }
 
 test "a history whose total for a period no run can have issued is refused" with scenarios {
-  with_tool(() => {
+  with_agreements(agreements, () => {
     _ = run_command("issue --today 2020-05-01")
 
     // April is now there twice, at the highest price, and there's nothing to compare that with.
@@ -184,7 +172,7 @@ test "a history whose total for a period no run can have issued is refused" with
 }
 
 test "a history without a checksum is given one with its next document" with scenarios {
-  with_tool(() => {
+  with_agreements(agreements, () => {
     _ = run_command("issue --today 2020-04-01")
     write_file("history.json", without_checksum(contents("history.json")))
     expect run_command("issue --today 2020-05-01").stdout.contains("1 invoice for EUR 30.00.")
@@ -193,7 +181,7 @@ test "a history without a checksum is given one with its next document" with sce
 }
 
 test "a document's file that's been changed is reported, and never replaced" with scenarios {
-  with_tool(() => {
+  with_agreements(agreements, () => {
     _ = run_command("issue --today 2020-04-01")
     invoice = contents("issued/INV-000001.txt")
     changed = each("", invoice.replace("30.00", "20.00"), invoice + "Paid\n")
@@ -210,7 +198,7 @@ test "a document's file that's been changed is reported, and never replaced" wit
 }
 
 test "other files in issued/ are left alone" with scenarios {
-  with_tool(() => {
+  with_agreements(agreements, () => {
     _ = run_command("issue --today 2020-04-01")
     name = each("notes.txt", "INV-000009.pdf", "INV-draft.txt", "PO-000009.txt")
     write_file("issued/{name}", "mine")
@@ -220,7 +208,7 @@ test "other files in issued/ are left alone" with scenarios {
 }
 
 test "whatever fails, a run issues everything once or nothing" with scenarios {
-  with_tool(() => {
+  with_agreements(agreements, () => {
     _ = run_command("issue --today 2020-05-01")
     write_file("agreements.txt", agreements + "2020-04-21 cancel\n")
     check_all_or_nothing("issue --today 2020-05-05", reads: ["preview --today 2020-05-05"])
@@ -228,7 +216,7 @@ test "whatever fails, a run issues everything once or nothing" with scenarios {
 }
 
 test "an invoice is still reported if its run's output was lost" with scenarios {
-  with_tool(() => {
+  with_agreements(agreements, () => {
     first = start_command("issue --today 2020-04-01")
     first.close_output()
     expect first.wait_for_exit(1m) == 1
@@ -239,7 +227,7 @@ test "an invoice is still reported if its run's output was lost" with scenarios 
 
 // The second run is the first one's recovery, which can fail too.
 test "whatever fails, some run names each document that's issued" with scenarios {
-  with_tool(() => {
+  with_agreements(agreements, () => {
     _ = run_command("issue --today 2020-05-01")
     write_file("agreements.txt", agreements + "2020-04-21 cancel\n")
     command = "issue --today 2020-05-05"
@@ -251,11 +239,14 @@ test "whatever fails, some run names each document that's issued" with scenarios
 
 test "two commands at once act as if one ran after the other" with scenarios {
   (first, second) = (each("issue", "preview"), each("issue", "preview"))
-  with_tool(() => check_concurrent("{first} --today 2020-05-05", "{second} --today 2020-05-05"))
+  with_agreements(
+    agreements,
+    () => check_concurrent("{first} --today 2020-05-05", "{second} --today 2020-05-05"),
+  )
 }
 
 test "a date in the future can be previewed, but not issued" with scenarios {
-  with_tool(() => {
+  with_agreements(agreements, () => {
     expect run_command("preview --today 2120-01-01").stdout.contains("web, 2120-01-01 to")
     expect run_command("issue --today 2120-01-01")
       == refused("2120-01-01 hasn't come yet, so it can only be previewed")
@@ -278,7 +269,7 @@ test "without --today, a run has the machine's local date" with scenarios {
 }
 
 test "a run can't go back in time, or change the currency" with scenarios {
-  with_tool(() => {
+  with_agreements(agreements, () => {
     _ = run_command("issue --today 2020-05-01")
     command = each("issue", "preview")
     expect run_command("{command} --today 2020-04-30")
@@ -289,7 +280,7 @@ test "a run can't go back in time, or change the currency" with scenarios {
 }
 
 test "a removed agreement is only credited on request" with scenarios {
-  with_tool(() => {
+  with_agreements(agreements, () => {
     _ = run_command("issue --today 2020-05-01")
     write_file("agreements.txt", "firm Northwind\ncurrency EUR\n")
     refusal = run_command("issue")
@@ -305,7 +296,7 @@ test "a removed agreement is only credited on request" with scenarios {
 }
 
 test "another customer's agreement with the same id doesn't hide a removal" with scenarios {
-  with_tool(() => {
+  with_agreements(agreements, () => {
     _ = run_command("issue --today 2020-05-01")
     write_file("agreements.txt", agreements.replace("customer acme", "customer apex"))
     saved = contents("history.json")
@@ -317,7 +308,7 @@ test "another customer's agreement with the same id doesn't hide a removal" with
 
 test "a history that's lost or out of date doesn't lead to a number being used twice"
     with scenarios {
-  with_tool(() => {
+  with_agreements(agreements, () => {
     _ = run_command("issue --today 2020-04-01")
     backup = contents("history.json")
     _ = run_command("issue --today 2020-05-01")
@@ -331,7 +322,7 @@ test "a history that's lost or out of date doesn't lead to a number being used t
 }
 
 test "a link to a history that isn't there doesn't start the billing over" with scenarios {
-  with_tool(() => {
+  with_agreements(agreements, () => {
     _ = run_command("issue --today 2020-04-01")
     remove_file("issued/INV-000001.txt")
     main_host().run_function(() => {
@@ -345,7 +336,7 @@ test "a link to a history that isn't there doesn't start the billing over" with 
 }
 
 test "what's there but can't be read is never taken to be absent" with scenarios {
-  with_tool(() => {
+  with_agreements(agreements, () => {
     _ = run_command("issue --today 2020-04-01")
     name = each("history.json", "issued", "issued/INV-000001.txt")
     is_broken_link = each(true, false)
@@ -366,7 +357,7 @@ test "what's there but can't be read is never taken to be absent" with scenarios
 }
 
 test "a # that would cut a name or an address short stops the run" with scenarios {
-  with_tool(() => {
+  with_agreements(agreements, () => {
     (lines, number) = each(("Shop # 4 Ltd", 6), ("Acme Ltd\naddress Suite # 4, High St", 7))
     write_file("agreements.txt", agreements.replace("Acme Ltd", lines))
     expect run_command("{each("issue", "preview")} --today 2020-04-01") == refused(
@@ -378,7 +369,7 @@ test "a # that would cut a name or an address short stops the run" with scenario
 }
 
 test "a #4 is printed, and a comment elsewhere isn't" with scenarios {
-  with_tool(() => {
+  with_agreements(agreements, () => {
     write_file(
       "agreements.txt",
       """
@@ -432,7 +423,7 @@ test "any name, address or payment detail is printed whole, or else its line is 
     var shown = copy written
     written[at] = pieces.map(piece => piece.spelling).join("")
     shown[at] = words.join(" ")
-    with_tool(() => {
+    with_agreements(agreements, () => {
       write_file(
         "agreements.txt",
         """
@@ -461,15 +452,9 @@ test "any name, address or payment detail is printed whole, or else its line is 
   }
 }
 
-// The first of these is line 5.
-fn write_dated_lines(lines: Str) {
-  write_file(
-    "agreements.txt",
-    "firm Northwind\ncurrency EUR\ncustomer a A Ltd\n  agreement web monthly\n    {lines}\n",
-  )
+fn write_start(date: Str) {
+  write_file("agreements.txt", one_agreement("{date} start Basic at 30.00"))
 }
-
-fn write_start(date: Str) { write_dated_lines("{date} start Basic at 30.00") }
 
 fn old_warning(names: Str) -> Text {
   "this run would invoice or credit periods that ended more than 180 days before its date: "
@@ -477,7 +462,7 @@ fn old_warning(names: Str) -> Text {
 }
 
 test "a mistyped year doesn't invoice a long past unasked" with scenarios {
-  with_tool(() => {
+  with_agreements(agreements, () => {
     write_start("2025-01-05")
     expect run_command("issue --today 2026-01-06") == refused(old_warning("a/web from 2025-01-05"))
     expect read_file("history.json") is none and read_file("issued/INV-000001.txt") is none
@@ -501,7 +486,7 @@ test "a mistyped year doesn't invoice a long past unasked" with scenarios {
 }
 
 test "an id that's used again doesn't credit a long past unasked" with scenarios {
-  with_tool(() => {
+  with_agreements(agreements, () => {
     write_start("2025-01-05")
     for day in ["2025-07-06", "2026-01-06"] {
       expect run_command("issue --today {day}").exit_code == 0
@@ -516,7 +501,7 @@ test "an id that's used again doesn't credit a long past unasked" with scenarios
 }
 
 test "a period that ended exactly 180 days ago isn't old" with scenarios {
-  with_tool(() => {
+  with_agreements(agreements, () => {
     write_start("2025-01-01")
     expect run_command("issue --today 2025-07-31") == refused(old_warning("a/web from 2025-01-01"))
     expect run_command("issue --today 2025-07-30 {each("", "--allow-old")}") == CommandResult {
@@ -530,14 +515,14 @@ test "a period that ended exactly 180 days ago isn't old" with scenarios {
 }
 
 test "a period that's free, or only began long ago, doesn't stop a run" with scenarios {
-  with_tool(() => {
+  with_agreements(agreements, () => {
     write_file("agreements.txt", agreements + "2020-04-01 pause\n2021-04-01 resume\n")
     expect run_command("issue --today 2021-04-01").stdout.contains("2 invoices for EUR 42.00.")
   })
 }
 
 test "each agreement is named once, with the earliest of its old periods" with scenarios {
-  with_tool(() => {
+  with_agreements(agreements, () => {
     _ = run_command("issue --today 2020-04-01")
 
     // April is on Acme's credit note, which comes after its invoice. Bo's first period is partial.
@@ -549,7 +534,7 @@ test "each agreement is named once, with the earliest of its old periods" with s
 }
 
 test "neither option stands in for the other, and a run names all that it lacks" with scenarios {
-  with_tool(() => {
+  with_agreements(agreements, () => {
     _ = run_command("issue --today 2020-05-01")
     saved = contents("history.json")
     write_file("agreements.txt", agreements.cut_text("customer acme").0)
@@ -564,8 +549,8 @@ test "neither option stands in for the other, and a run names all that it lacks"
     expect contents("history.json") == saved
 
     expect run_command("issue --allow-old --credit-removed").exit_code == 0
-    expect preview.stdout.split_text("-".repeat(72) + "\n")[..2]
-      == [contents("issued/INV-000002.txt")[..], contents("issued/CRN-000001.txt")[..]]
+    expect previewed(preview.stdout)
+      == [contents("issued/INV-000002.txt"), contents("issued/CRN-000001.txt")]
   })
 }
 
@@ -576,8 +561,7 @@ test "a second price on a line stops the run" with scenarios {
     ("start Basic at 30.00\n2026-06-01 change Pro at 50.00, was at 45.00", 6),
     ("start Desk at 12 High St at 40.00\n2026-01-01 cancel", 5),
   )
-  with_tool(() => {
-    write_dated_lines("2026-01-01 {lines}")
+  with_agreements(one_agreement("2026-01-01 {lines}"), () => {
     result = run_command("{each("issue", "preview")} --today 2026-01-01")
     expect result.exit_code == 1 and result.stdout == ""
     expect result.stderr.starts_with("invoices: agreements.txt:{number}: ")
@@ -586,8 +570,8 @@ test "a second price on a line stops the run" with scenarios {
 }
 
 test "a plan's name may have `at` before a word, and a comment may have a price" with scenarios {
-  with_tool(() => {
-    write_dated_lines("2026-01-01 start Support at home 24/7 at 30.00 # was at 25.00")
+  text = one_agreement("2026-01-01 start Support at home 24/7 at 30.00 # was at 25.00")
+  with_agreements(text, () => {
     expect run_command("issue --today 2026-01-01") == CommandResult {
       stdout: """
         INV-000001  A Ltd                                                  30.00

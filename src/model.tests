@@ -4,6 +4,7 @@ import time { Date }
 import server/scenarios { read_file, run_command, write_file }
 import ./main
 import ./printed { Item, Levy, Printed, Rate, TaxRow, read_cents, read_document, read_tax_row }
+import ./run_helpers { previewed }
 
 // Days since 2019-12-01, which cover a leap day and two other Februaries.
 type Day = Int where 0 <= it <= 900
@@ -387,12 +388,6 @@ fn check_explanation(term: Term, item: Item, earlier: [Printed], due: Map<Term, 
   }
 
   expect said.earlier.sorted() == if is_retaxed and item.amount > 0 { [] } else { billed.sorted() }
-}
-
-// A preview shows each document with a rule below it, and then a summary.
-fn previewed(output: Str) -> List<Text> {
-  parts = output.split_text("-".repeat(72) + "\n")
-  parts[..parts.size - 1].map(part => copy part)
 }
 
 // Returns the words that a run has to say in place of issuing these, or none if it may go ahead.

@@ -4,27 +4,16 @@ import file_details
 import io
 import sim
 import server/scenarios { CommandResult, main_host, read_file, run_command, write_file }
-import ./main
+import ./run_helpers { contents, one_agreement, refused, with_agreements }
 
-const agreements = """
-  firm Northwind
-  currency EUR
-  customer a A Ltd
-    agreement web monthly
-      2026-01-01 start Basic at 30
-
-  """
-
-fn with_tool(scene: fn()) {
-  scenarios.run(main.main, autostart: false, files: [("agreements.txt", agreements)], scene)
-}
+const agreements = one_agreement("2026-01-01 start Basic at 30")
 
 // It's more than any of these runs makes.
 const max_file_operations = 70
 
 test "no number is used twice if issued/ is moved during a run" with scenarios {
   set_time_limit(120s)
-  with_tool(() => {
+  with_agreements(agreements, () => {
     _ = run_command("issue --today 2026-01-01")
     (first, second) = sim.pause_at_file_operation(
       each(1..=max_file_operations),
@@ -114,7 +103,7 @@ test "whenever the folder is disturbed, overlapping runs bill each period once" 
   disturbance = each(Disturbance.all)
   has_history = each(true, false)
   operation = each(1..=max_file_operations)
-  with_tool(() => {
+  with_agreements(agreements, () => {
     var runs = List<CommandResult>()
     if has_history { runs.push(run_command("issue --today 2026-01-01")) }
     (first, overlapping) = sim.pause_at_file_operation(
@@ -139,9 +128,9 @@ test "a run that's overtaken says why it issued nothing" with scenarios {
     each((true, "issued/ was moved or replaced"), (false, "history.json was changed"))
   var messages = Set<Text>()
   for operation in 1..=max_file_operations {
-    with_tool(() => {
+    with_agreements(agreements, () => {
       _ = run_command("issue --today 2026-01-01")
-      saved = read_file("history.json") else panic("it has been saved")
+      saved = contents("history.json")
       (result, _) = sim.pause_at_file_operation(
         operation,
         1s,
@@ -157,5 +146,7 @@ test "a run that's overtaken says why it issued nothing" with scenarios {
     })
   }
 
-  expect messages.has("invoices: {reason} during this run, so it issued nothing. Run it again.\n")
+  expect messages.has(
+    refused("{reason} during this run, so it issued nothing. Run it again.").stderr
+  )
 }

@@ -1,10 +1,6 @@
 // These tests run the real main on a simulated machine, for a firm that says when and how to pay.
 import server/scenarios { CommandResult, read_file, remove_file, run_command, write_file }
-import ./main
-
-fn with_agreements(text: Str, scene: fn()) {
-  scenarios.run(main.main, autostart: false, files: [("agreements.txt", text)], scene)
-}
+import ./run_helpers { contents, one_agreement, with_agreements }
 
 test "a customer's terms outrank the firm's, and the payment details follow the due date"
     with scenarios {
@@ -242,14 +238,7 @@ test "a credit note shows neither, and nor does the terminal" with scenarios {
   })
 }
 
-const plain = """
-  firm Northwind
-  currency EUR
-  customer a A Ltd
-    agreement web monthly
-      2026-01-05 start Basic at 30.00
-
-  """
+const plain = one_agreement("2026-01-05 start Basic at 30.00")
 
 fn under_firm(lines: Str) -> Text { plain.replace("Northwind", "Northwind\n{lines}") }
 
@@ -296,7 +285,7 @@ test "a due date or an account that's been changed in the history isn't written 
     with scenarios {
   with_agreements(under_firm("terms 30\npay Account 4417 at Quay"), () => {
     _ = run_command("issue --today 2026-01-06")
-    saved = read_file("history.json") else panic("it has been saved")
+    saved = contents("history.json")
     (was, now) = each((`"due_date": "2026-02-05"`, `"due_date": "2026-02-06"`), ("17 at", "18 at"))
     write_file("history.json", saved.replace(was, now))
     remove_file("issued/INV-000001.txt")

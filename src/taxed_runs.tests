@@ -2,7 +2,7 @@
 import server/scenarios {
   CommandResult, check_concurrent, read_file, remove_file, run_command, write_file,
 }
-import ./main
+import ./run_helpers { contents, refused, with_agreements, without_checksum }
 
 const agreements = """
   firm Northwind
@@ -24,10 +24,6 @@ const agreements = """
       2026-01-10 start Desk at 200.00
 
   """
-
-fn with_agreements(text: Str, scene: fn()) {
-  scenarios.run(main.main, autostart: false, files: [("agreements.txt", text)], scene)
-}
 
 test "an invoice shows each line's tax, and a row for each rate" with scenarios {
   text = """
@@ -214,8 +210,7 @@ test "a return refuses a damaged record as a preview does, even outside its rang
 test "a history whose tax no run can have issued is refused" with scenarios {
   with_agreements(agreements, () => {
     _ = run_command("issue --today 2026-01-05")
-    saved = read_file("history.json") else panic("it has been saved")
-    unchecked = saved.lines().filter(line => not line.contains(`"checksum"`)).join("\n")
+    unchecked = without_checksum(contents("history.json"))
     write_file("history.json", unchecked.replace("2.01", each("2.00", "2.02")))
     remove_file("issued/INV-000001.txt")
     result = run_command("issue --today 2026-01-05")
@@ -261,12 +256,10 @@ test "a `taxed` below a customer's agreements stops the run, even if the last ha
     with scenarios {
   ending = each("", "2026-01-01 cancel")
   with_agreements("{two_agreements}{ending}\n  # sold abroad\n  taxed Export\n", () => {
-    expect run_command("{each("issue", "preview")} --today 2026-01-01") == CommandResult {
-      exit_code: 1,
-      stderr: "invoices: agreements.txt:15: `taxed` can't follow an agreement's dated lines, so "
-        + "move it above the customer's first agreement, or above this agreement's dated lines\n",
-    }
-
+    expect run_command("{each("issue", "preview")} --today 2026-01-01") == refused(
+      "agreements.txt:15: `taxed` can't follow an agreement's dated lines, so "
+        + "move it above the customer's first agreement, or above this agreement's dated lines"
+    )
     expect read_file("history.json") is none
   })
 }
@@ -325,7 +318,7 @@ test "a document from lines that are now mistakes stays, and mending them issues
     expect run_command("issue --today 2026-01-02").stdout
       == "Writing issued/INV-000001.txt, which is missing.\nNothing to issue through 2026-01-02.\n"
     expect read_file("history.json") == desk_history
-    expect (read_file("issued/INV-000001.txt") else "").contains("Desk at 12 High St at 40.00,")
+    expect contents("issued/INV-000001.txt").contains("Desk at 12 High St at 40.00,")
     expect run_command(whole_return).stdout.ends_with(" EUR 8.00\n")
   })
 }
@@ -344,12 +337,8 @@ test "there's no return without a history" with scenarios {
     }
 
     range = each("tax --from 2026-01-01 --to 2026-03-31", whole_return)
-    expect run_command(range) == CommandResult {
-      exit_code: 1,
-      stderr: "invoices: there's no history.json here, "
-        + "so there's no record to make a return from\n",
-    }
-
+    expect run_command(range)
+      == refused("there's no history.json here, so there's no record to make a return from")
     expect read_file("history.json") is none
   })
 }
