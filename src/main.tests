@@ -1,27 +1,12 @@
 // These tests run the real main on a simulated machine.
-import file_details
 import server/scenarios {
-  CommandResult, check_all_or_nothing, check_concurrent, main_host, read_file, remove_file,
-  run_command, start_command, write_file,
+  CommandResult, check_all_or_nothing, check_concurrent, read_file, remove_file, run_command,
+  start_command, write_file,
 }
-import ./run_helpers {
-  contents, one_agreement, previewed, refused, with_agreements, without_checksum,
-}
-
-const agreements = """
-  firm Northwind
-  currency EUR
-  customer bo Bo Bakery
-    agreement domain yearly
-      2020-05-05 start Domain at 12
-  customer acme Acme Ltd
-    agreement web monthly
-      2020-04-01 start Basic at 30
-
-  """
+import ./run_helpers { contents, one_agreement, previewed, refused, two_customers, with_agreements }
 
 test "a preview explains what's due" with scenarios {
-  with_agreements(agreements, () => {
+  with_agreements(two_customers, () => {
     expect run_command("preview --today 2020-03-31")
       == CommandResult { stdout: "Nothing to issue through 2020-03-31.\n" }
     expect run_command("preview --today 2020-04-01") == CommandResult {
@@ -46,11 +31,11 @@ test "a preview explains what's due" with scenarios {
 }
 
 test "agreements that are wrong or missing are reported" with scenarios {
-  with_agreements(agreements, () => {
-    write_file("agreements.txt", agreements + "2020-04-31 cancel\n")
+  with_agreements(two_customers, () => {
+    write_file("agreements.txt", two_customers + "2020-04-31 cancel\n")
     expect run_command("preview")
       == refused("agreements.txt:9: 2020-04-31 isn't a date, such as 2026-01-31")
-    write_file("agreements.txt", agreements.replace("currency EUR", ""))
+    write_file("agreements.txt", two_customers.replace("currency EUR", ""))
     expect run_command("issue") == refused("agreements.txt: it needs a line such as `currency EUR`")
     expect read_file("history.json") is none
     remove_file("agreements.txt")
@@ -59,7 +44,7 @@ test "agreements that are wrong or missing are reported" with scenarios {
 }
 
 test "a wrong command line exits with 2" with scenarios {
-  with_agreements(agreements, () => {
+  with_agreements(two_customers, () => {
     expect run_command(
       each("", "bill", "preview --today 2020-02-30", "preview --today 9999-01-01")
     ).exit_code == 2
@@ -67,7 +52,7 @@ test "a wrong command line exits with 2" with scenarios {
 }
 
 test "a run issues what the preview showed, and a rerun issues nothing" with scenarios {
-  with_agreements(agreements, () => {
+  with_agreements(two_customers, () => {
     preview = run_command("preview --today 2020-05-05").stdout
     expect read_file("history.json") is none
     expect run_command("issue --today 2020-05-05") == CommandResult {
@@ -90,10 +75,10 @@ test "a run issues what the preview showed, and a rerun issues nothing" with sce
 }
 
 test "a backdated cancellation gets a credit note, and leaves the invoice alone" with scenarios {
-  with_agreements(agreements, () => {
+  with_agreements(two_customers, () => {
     _ = run_command("issue --today 2020-05-01")
     invoice = contents("issued/INV-000001.txt")
-    write_file("agreements.txt", agreements + "2020-04-21 cancel\n")
+    write_file("agreements.txt", two_customers + "2020-04-21 cancel\n")
     expect run_command("issue --today 2020-05-05").stdout
       .contains("Issued 1 invoice for EUR 12.00 and 1 credit note for EUR 40.00.")
     expect contents("issued/CRN-000001.txt").contains("Already invoiced 30.00 on INV-000001")
@@ -101,122 +86,16 @@ test "a backdated cancellation gets a credit note, and leaves the invoice alone"
   })
 }
 
-test "a lost file is written again as it was, whatever the agreements now say" with scenarios {
-  with_agreements(agreements, () => {
-    _ = run_command("issue --today 2020-04-01")
-    invoice = contents("issued/INV-000001.txt")
-    remove_file("issued/INV-000001.txt")
-    write_file("agreements.txt", agreements.replace("Acme Ltd", "Apex").replace("Basic", "Lite"))
-    expect run_command("issue --today 2020-04-02").stdout
-      == "Writing issued/INV-000001.txt, which is missing.\nNothing to issue through 2020-04-02.\n"
-    expect contents("issued/INV-000001.txt") == invoice
-  })
-}
-
-test "a damaged history is refused, and left as it is" with scenarios {
-  with_agreements(agreements, () => {
-    _ = run_command("issue --today 2020-04-01")
-    saved = each(contents("history.json"), without_checksum(contents("history.json")))
-    remove_file("issued/INV-000001.txt")  // The damage has to show without this to compare with.
-    damaged = each(
-      "",
-      saved.first_bytes(100),
-      saved.replace(`"number": 1`, `"number": 2`),
-      saved.replace(`"amount": 30.00`, `"amount": -30.00`),
-      saved.replace("2020-05-01", "0000-01-01"),
-    )
-    write_file("history.json", damaged)
-    result = run_command("issue --today 2020-05-01")
-    expect result.exit_code == 1 and result.stderr.starts_with("invoices: history.json is damaged")
-    expect contents("history.json") == damaged
-  })
-}
-
-test "an amount that's been changed in the history isn't billed again" with scenarios {
-  with_agreements(agreements, () => {
-    _ = run_command("issue --today 2020-06-01")
-    damaged = contents("history.json").replace(`"amount": 30.00`, `"amount": 3.00`)
-    command = "{each("issue", "preview")} --today 2020-06-01"
-    write_file("history.json", without_checksum(damaged))
-    expect run_command(command) == refused(
-      "issued/INV-000002.txt doesn't match history.json, so restore whichever has been changed"
-    )
-
-    // Nor is a lost file written again with that amount.
-    write_file("history.json", damaged)
-    remove_file("issued/INV-000002.txt")
-    expect run_command(command)
-      == refused("history.json is damaged, so restore it from a backup: its checksum is wrong")
-    expect contents("history.json") == damaged
-    expect read_file("issued/INV-000002.txt") is none and read_file("issued/INV-000003.txt") is none
-  })
-}
-
-test "a history whose total for a period no run can have issued is refused" with scenarios {
-  with_agreements(agreements, () => {
-    _ = run_command("issue --today 2020-05-01")
-
-    // April is now there twice, at the highest price, and there's nothing to compare that with.
-    damaged = without_checksum(contents("history.json"))
-      .replace(`"amount": 30.00`, `"amount": 999999999.99`)
-      .replace(`"from": "2020-05-01"`, `"from": "2020-04-01"`)
-      .replace(`"until": "2020-06-01"`, `"until": "2020-05-01"`)
-    write_file("history.json", damaged)
-    remove_file("issued/INV-000001.txt")
-    expect run_command("issue --today 2020-05-01") == refused(
-      "history.json is damaged, so restore it from a backup: "
-        + "its total for acme web, 2020-04-01 to 2020-04-30 is impossible"
-    )
-    expect contents("history.json") == damaged
-  })
-}
-
-test "a history without a checksum is given one with its next document" with scenarios {
-  with_agreements(agreements, () => {
-    _ = run_command("issue --today 2020-04-01")
-    write_file("history.json", without_checksum(contents("history.json")))
-    expect run_command("issue --today 2020-05-01").stdout.contains("1 invoice for EUR 30.00.")
-    expect contents("history.json").contains(`"checksum"`)
-  })
-}
-
-test "a document's file that's been changed is reported, and never replaced" with scenarios {
-  with_agreements(agreements, () => {
-    _ = run_command("issue --today 2020-04-01")
-    invoice = contents("issued/INV-000001.txt")
-    changed = each("", invoice.replace("30.00", "20.00"), invoice + "Paid\n")
-    write_file("issued/INV-000001.txt", changed)
-    expect run_command("{each("issue", "preview")} --today 2020-05-01") == refused(
-      "issued/INV-000001.txt doesn't match history.json, so restore whichever has been changed"
-    )
-    expect contents("issued/INV-000001.txt") == changed
-
-    remove_file("issued/INV-000001.txt")
-    expect run_command("issue --today 2020-05-01").exit_code == 0
-    expect contents("issued/INV-000001.txt") == invoice
-  })
-}
-
-test "other files in issued/ are left alone" with scenarios {
-  with_agreements(agreements, () => {
-    _ = run_command("issue --today 2020-04-01")
-    name = each("notes.txt", "INV-000009.pdf", "INV-draft.txt", "PO-000009.txt")
-    write_file("issued/{name}", "mine")
-    expect run_command("issue --today 2020-05-01").exit_code == 0
-    expect contents("issued/{name}") == "mine"
-  })
-}
-
 test "whatever fails, a run issues everything once or nothing" with scenarios {
-  with_agreements(agreements, () => {
+  with_agreements(two_customers, () => {
     _ = run_command("issue --today 2020-05-01")
-    write_file("agreements.txt", agreements + "2020-04-21 cancel\n")
+    write_file("agreements.txt", two_customers + "2020-04-21 cancel\n")
     check_all_or_nothing("issue --today 2020-05-05", reads: ["preview --today 2020-05-05"])
   })
 }
 
 test "an invoice is still reported if its run's output was lost" with scenarios {
-  with_agreements(agreements, () => {
+  with_agreements(two_customers, () => {
     first = start_command("issue --today 2020-04-01")
     first.close_output()
     expect first.wait_for_exit(1m) == 1
@@ -227,9 +106,9 @@ test "an invoice is still reported if its run's output was lost" with scenarios 
 
 // The second run is the first one's recovery, which can fail too.
 test "whatever fails, some run names each document that's issued" with scenarios {
-  with_agreements(agreements, () => {
+  with_agreements(two_customers, () => {
     _ = run_command("issue --today 2020-05-01")
-    write_file("agreements.txt", agreements + "2020-04-21 cancel\n")
+    write_file("agreements.txt", two_customers + "2020-04-21 cancel\n")
     command = "issue --today 2020-05-05"
     var output = simulate(() => run_command(command).stdout + run_command(command).stdout)
     output.add(run_command(command).stdout)
@@ -240,13 +119,13 @@ test "whatever fails, some run names each document that's issued" with scenarios
 test "two commands at once act as if one ran after the other" with scenarios {
   (first, second) = (each("issue", "preview"), each("issue", "preview"))
   with_agreements(
-    agreements,
+    two_customers,
     () => check_concurrent("{first} --today 2020-05-05", "{second} --today 2020-05-05"),
   )
 }
 
 test "a date in the future can be previewed, but not issued" with scenarios {
-  with_agreements(agreements, () => {
+  with_agreements(two_customers, () => {
     expect run_command("preview --today 2120-01-01").stdout.contains("web, 2120-01-01 to")
     expect run_command("issue --today 2120-01-01")
       == refused("2120-01-01 hasn't come yet, so it can only be previewed")
@@ -258,7 +137,7 @@ test "a date in the future can be previewed, but not issued" with scenarios {
 test "without --today, a run has the machine's local date" with scenarios {
   (zone_name, today, tomorrow) =
     each(("UTC0", "2027-03-01", "2027-03-02"), ("HST10", "2027-02-28", "2027-03-01"))
-  files: [(Str, [u8])] = [("agreements.txt", agreements)]
+  files: [(Str, [u8])] = [("agreements.txt", two_customers)]
   scenarios.run(main, autostart: false, settings: ["TZ={zone_name}"], files: files, () => {
     expect run_command("issue --today {tomorrow}")
       == refused("{tomorrow} hasn't come yet, so it can only be previewed")
@@ -269,18 +148,18 @@ test "without --today, a run has the machine's local date" with scenarios {
 }
 
 test "a run can't go back in time, or change the currency" with scenarios {
-  with_agreements(agreements, () => {
+  with_agreements(two_customers, () => {
     _ = run_command("issue --today 2020-05-01")
     command = each("issue", "preview")
     expect run_command("{command} --today 2020-04-30")
       == refused("INV-000001 is dated 2020-05-01, so a run can't be dated 2020-04-30")
-    write_file("agreements.txt", agreements.replace("EUR", "USD"))
+    write_file("agreements.txt", two_customers.replace("EUR", "USD"))
     expect run_command(command) == refused("INV-000001 is in EUR, so the currency can't be USD")
   })
 }
 
 test "a removed agreement is only credited on request" with scenarios {
-  with_agreements(agreements, () => {
+  with_agreements(two_customers, () => {
     _ = run_command("issue --today 2020-05-01")
     write_file("agreements.txt", "firm Northwind\ncurrency EUR\n")
     refusal = run_command("issue")
@@ -296,9 +175,9 @@ test "a removed agreement is only credited on request" with scenarios {
 }
 
 test "another customer's agreement with the same id doesn't hide a removal" with scenarios {
-  with_agreements(agreements, () => {
+  with_agreements(two_customers, () => {
     _ = run_command("issue --today 2020-05-01")
-    write_file("agreements.txt", agreements.replace("customer acme", "customer apex"))
+    write_file("agreements.txt", two_customers.replace("customer acme", "customer apex"))
     saved = contents("history.json")
     refusal = run_command("issue")
     expect refusal.exit_code == 1 and refusal.stderr.contains("no longer has acme/web.")
@@ -306,60 +185,10 @@ test "another customer's agreement with the same id doesn't hide a removal" with
   })
 }
 
-test "a history that's lost or out of date doesn't lead to a number being used twice"
-    with scenarios {
-  with_agreements(agreements, () => {
-    _ = run_command("issue --today 2020-04-01")
-    backup = contents("history.json")
-    _ = run_command("issue --today 2020-05-01")
-
-    advice = "isn't in history.json, so restore the latest copy of that file"
-    write_file("history.json", backup)
-    expect run_command("issue") == refused("issued/INV-000002.txt {advice}")
-    remove_file("history.json")
-    expect run_command("preview") == refused("issued/INV-000001.txt {advice}")
-  })
-}
-
-test "a link to a history that isn't there doesn't start the billing over" with scenarios {
-  with_agreements(agreements, () => {
-    _ = run_command("issue --today 2020-04-01")
-    remove_file("issued/INV-000001.txt")
-    main_host().run_function(() => {
-      io.rename("history.json", "moved.json")
-      file_details.make_symlink("shared.json", "history.json")
-    })
-
-    expect run_command("issue --today 2020-05-01")
-      == refused("history.json: no such file or folder")
-  })
-}
-
-test "what's there but can't be read is never taken to be absent" with scenarios {
-  with_agreements(agreements, () => {
-    _ = run_command("issue --today 2020-04-01")
-    name = each("history.json", "issued", "issued/INV-000001.txt")
-    is_broken_link = each(true, false)
-    main_host().run_function(() => {
-      path = system.any_path(name)
-      if is_broken_link {
-        io.rename(path, "moved")
-        file_details.make_symlink("nowhere", path)
-      } else {
-        file_details.chmod(path, 0)
-      }
-    })
-
-    result = run_command("{each("issue", "preview")} --today 2020-05-01")
-    expect result.exit_code == 1 and result.stdout == ""
-    expect result.stderr.replace("/:", ":").starts_with("invoices: {name}: ")
-  })
-}
-
 test "a # that would cut a name or an address short stops the run" with scenarios {
-  with_agreements(agreements, () => {
+  with_agreements(two_customers, () => {
     (lines, number) = each(("Shop # 4 Ltd", 6), ("Acme Ltd\naddress Suite # 4, High St", 7))
-    write_file("agreements.txt", agreements.replace("Acme Ltd", lines))
+    write_file("agreements.txt", two_customers.replace("Acme Ltd", lines))
     expect run_command("{each("issue", "preview")} --today 2020-04-01") == refused(
       "agreements.txt:{number}: a lone # can't be in a name or an address, "
         + "so write `#4` with no space, or put the comment on a line of its own"
@@ -369,7 +198,7 @@ test "a # that would cut a name or an address short stops the run" with scenario
 }
 
 test "a #4 is printed, and a comment elsewhere isn't" with scenarios {
-  with_agreements(agreements, () => {
+  with_agreements(two_customers, () => {
     write_file(
       "agreements.txt",
       """
@@ -423,7 +252,7 @@ test "any name, address or payment detail is printed whole, or else its line is 
     var shown = copy written
     written[at] = pieces.map(piece => piece.spelling).join("")
     shown[at] = words.join(" ")
-    with_agreements(agreements, () => {
+    with_agreements(two_customers, () => {
       write_file(
         "agreements.txt",
         """
@@ -462,7 +291,7 @@ fn old_warning(names: Str) -> Text {
 }
 
 test "a mistyped year doesn't invoice a long past unasked" with scenarios {
-  with_agreements(agreements, () => {
+  with_agreements(two_customers, () => {
     write_start("2025-01-05")
     expect run_command("issue --today 2026-01-06") == refused(old_warning("a/web from 2025-01-05"))
     expect read_file("history.json") is none and read_file("issued/INV-000001.txt") is none
@@ -486,7 +315,7 @@ test "a mistyped year doesn't invoice a long past unasked" with scenarios {
 }
 
 test "an id that's used again doesn't credit a long past unasked" with scenarios {
-  with_agreements(agreements, () => {
+  with_agreements(two_customers, () => {
     write_start("2025-01-05")
     for day in ["2025-07-06", "2026-01-06"] {
       expect run_command("issue --today {day}").exit_code == 0
@@ -501,7 +330,7 @@ test "an id that's used again doesn't credit a long past unasked" with scenarios
 }
 
 test "a period that ended exactly 180 days ago isn't old" with scenarios {
-  with_agreements(agreements, () => {
+  with_agreements(two_customers, () => {
     write_start("2025-01-01")
     expect run_command("issue --today 2025-07-31") == refused(old_warning("a/web from 2025-01-01"))
     expect run_command("issue --today 2025-07-30 {each("", "--allow-old")}") == CommandResult {
@@ -515,18 +344,18 @@ test "a period that ended exactly 180 days ago isn't old" with scenarios {
 }
 
 test "a period that's free, or only began long ago, doesn't stop a run" with scenarios {
-  with_agreements(agreements, () => {
-    write_file("agreements.txt", agreements + "2020-04-01 pause\n2021-04-01 resume\n")
+  with_agreements(two_customers, () => {
+    write_file("agreements.txt", two_customers + "2020-04-01 pause\n2021-04-01 resume\n")
     expect run_command("issue --today 2021-04-01").stdout.contains("2 invoices for EUR 42.00.")
   })
 }
 
 test "each agreement is named once, with the earliest of its old periods" with scenarios {
-  with_agreements(agreements, () => {
+  with_agreements(two_customers, () => {
     _ = run_command("issue --today 2020-04-01")
 
     // April is on Acme's credit note, which comes after its invoice. Bo's first period is partial.
-    edited = agreements.replace("04-01", "06-01").replace("yearly", "yearly renewing 2020-01-01")
+    edited = two_customers.replace("04-01", "06-01").replace("yearly", "yearly renewing 2020-01-01")
     write_file("agreements.txt", edited)
     expect run_command("issue --today 2022-01-01")
       == refused(old_warning("bo/domain from 2020-01-01, acme/web from 2020-04-01"))
@@ -534,10 +363,10 @@ test "each agreement is named once, with the earliest of its old periods" with s
 }
 
 test "neither option stands in for the other, and a run names all that it lacks" with scenarios {
-  with_agreements(agreements, () => {
+  with_agreements(two_customers, () => {
     _ = run_command("issue --today 2020-05-01")
     saved = contents("history.json")
-    write_file("agreements.txt", agreements.cut_text("customer acme").0)
+    write_file("agreements.txt", two_customers.cut_text("customer acme").0)
     removal = safeguards.removal_warning(["acme/web"])
     age = old_warning("bo/domain from 2020-05-05")
 

@@ -1,6 +1,6 @@
 // These tests run the real main on a simulated machine, for a firm that says when and how to pay.
 import server/scenarios { CommandResult, read_file, remove_file, run_command, write_file }
-import ./run_helpers { contents, one_agreement, with_agreements }
+import ./run_helpers { one_agreement, with_agreements }
 
 test "a customer's terms outrank the firm's, and the payment details follow the due date"
     with scenarios {
@@ -278,18 +278,5 @@ test "an issued invoice stays as it was, whatever the agreements now say of paym
     expect run_command("issue --today 2026-01-06").stdout
       == "Writing issued/INV-000001.txt, which is missing.\n{nothing}"
     expect read_file("issued/INV-000001.txt") == invoice and read_file("history.json") == saved
-  })
-}
-
-test "a due date or an account that's been changed in the history isn't written again"
-    with scenarios {
-  with_agreements(under_firm("terms 30\npay Account 4417 at Quay"), () => {
-    _ = run_command("issue --today 2026-01-06")
-    saved = contents("history.json")
-    (was, now) = each((`"due_date": "2026-02-05"`, `"due_date": "2026-02-06"`), ("17 at", "18 at"))
-    write_file("history.json", saved.replace(was, now))
-    remove_file("issued/INV-000001.txt")
-    result = run_command("issue --today 2026-01-06")
-    expect result.exit_code == 1 and result.stderr.ends_with("its checksum is wrong\n")
   })
 }

@@ -12,11 +12,6 @@ pub fn refused(message: Str) -> CommandResult {
 
 pub fn contents(path: Str) -> Text { read_file(path) else panic("{path} is missing") }
 
-// Returns the history as the program saved it before it had checksums.
-pub fn without_checksum(history: Str) -> Text {
-  history.lines().filter(line => not line.contains(`"checksum"`)).join("\n")
-}
-
 // A preview shows each document with a rule below it, and then a summary.
 pub fn previewed(output: Str) -> List<Text> {
   parts = output.split_text("-".repeat(72) + "\n")
@@ -27,3 +22,40 @@ pub fn previewed(output: Str) -> List<Text> {
 pub fn one_agreement(lines: Str) -> Text {
   "firm Northwind\ncurrency EUR\ncustomer a A Ltd\n  agreement web monthly\n    {lines}\n"
 }
+
+// Each of its agreements starts in 2020, and there's no tax.
+pub const two_customers = """
+  firm Northwind
+  currency EUR
+  customer bo Bo Bakery
+    agreement domain yearly
+      2020-05-05 start Domain at 12
+  customer acme Acme Ltd
+    agreement web monthly
+      2020-04-01 start Basic at 30
+
+  """
+
+// Each of its agreements starts in 2026.
+pub const taxed_customers = """
+  firm Northwind
+    taxed VAT
+  currency EUR
+  tax VAT
+    2026-02-01 rate 21
+    2020-01-01 rate 20
+  tax Export
+    2020-01-01 rate 0
+  customer a A Ltd
+    agreement web monthly
+      2026-01-05 start Basic at 10.03
+  customer b B Inc
+    taxed Export
+    agreement web monthly
+      2026-02-05 start Basic at 50.00
+    agreement desk quarterly
+      2026-01-10 start Desk at 200.00
+
+  """
+
+pub const whole_return = "tax --from 0001-01-01 --to 9999-12-31"

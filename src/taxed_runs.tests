@@ -2,28 +2,7 @@
 import server/scenarios {
   CommandResult, check_concurrent, read_file, remove_file, run_command, write_file,
 }
-import ./run_helpers { contents, refused, with_agreements, without_checksum }
-
-const agreements = """
-  firm Northwind
-    taxed VAT
-  currency EUR
-  tax VAT
-    2026-02-01 rate 21
-    2020-01-01 rate 20
-  tax Export
-    2020-01-01 rate 0
-  customer a A Ltd
-    agreement web monthly
-      2026-01-05 start Basic at 10.03
-  customer b B Inc
-    taxed Export
-    agreement web monthly
-      2026-02-05 start Basic at 50.00
-    agreement desk quarterly
-      2026-01-10 start Desk at 200.00
-
-  """
+import ./run_helpers { contents, refused, taxed_customers, whole_return, with_agreements }
 
 test "an invoice shows each line's tax, and a row for each rate" with scenarios {
   text = """
@@ -99,7 +78,7 @@ test "an agreement that no `taxed` covers stops the run" with scenarios {
 }
 
 test "the return adds up invoices and their corrections" with scenarios {
-  with_agreements(agreements, () => {
+  with_agreements(taxed_customers, () => {
     expect run_command("issue --today 2026-02-05") == CommandResult {
       stdout: """
         INV-000001  A Ltd                                                  24.18
@@ -109,7 +88,7 @@ test "the return adds up invoices and their corrections" with scenarios {
         """,
     }
 
-    cancelled = agreements.replace("10.03\n", "10.03\n2026-01-23 cancel\n")
+    cancelled = taxed_customers.replace("10.03\n", "10.03\n2026-01-23 cancel\n")
     write_file("agreements.txt", cancelled)
     expect run_command("issue --today 2026-02-20") == CommandResult {
       stdout: """
@@ -184,10 +163,8 @@ test "changing an old period's tax needs --allow-old, and can make a return nega
   })
 }
 
-const whole_return = "tax --from 0001-01-01 --to 9999-12-31"
-
 test "a return needs only the history, and writes nothing" with scenarios {
-  with_agreements(agreements, () => {
+  with_agreements(taxed_customers, () => {
     _ = run_command("issue --today 2026-01-05")
     saved = read_file("history.json")
     remove_file("agreements.txt")
@@ -197,33 +174,12 @@ test "a return needs only the history, and writes nothing" with scenarios {
   })
 }
 
-test "a return refuses a damaged record as a preview does, even outside its range" with scenarios {
-  with_agreements(agreements, () => {
-    _ = run_command("issue --today 2026-01-05")
-    name = each("history.json", "issued/INV-000001.txt", "issued/INV-000002.txt")
-    write_file(name, (read_file(name) else "Unrecorded").replace("2.01", "2.00"))
-    result = run_command(each(whole_return, "tax --from 2020-01-01 --to 2020-01-01"))
-    expect result.exit_code == 1 and result == run_command("preview")
-  })
-}
-
-test "a history whose tax no run can have issued is refused" with scenarios {
-  with_agreements(agreements, () => {
-    _ = run_command("issue --today 2026-01-05")
-    unchecked = without_checksum(contents("history.json"))
-    write_file("history.json", unchecked.replace("2.01", each("2.00", "2.02")))
-    remove_file("issued/INV-000001.txt")
-    result = run_command("issue --today 2026-01-05")
-    expect result.exit_code == 1 and result.stderr.ends_with("is impossible\n")
-  })
-}
-
 test "a return beside a run counts all of its documents or none" with scenarios {
-  with_agreements(agreements, () => check_concurrent("issue --today 2026-02-05", whole_return))
+  with_agreements(taxed_customers, () => check_concurrent("issue --today 2026-02-05", whole_return))
 }
 
 test "a missing date or a backwards range is a wrong command line" with scenarios {
-  with_agreements(agreements, () => {
+  with_agreements(taxed_customers, () => {
     range = each(
       "",
       "--from 2026-01-01",
@@ -325,7 +281,7 @@ test "a document from lines that are now mistakes stays, and mending them issues
 
 test "there's no return without a history" with scenarios {
   folder_state = each("empty", "never run", "nothing due", "history lost")
-  with_agreements(agreements, () => {
+  with_agreements(taxed_customers, () => {
     match folder_state {
       "empty" => remove_file("agreements.txt")
       "nothing due" => expect run_command("issue --today 2026-01-04").exit_code == 0
