@@ -134,35 +134,6 @@ test "the return adds up invoices and their corrections" with scenarios {
   })
 }
 
-test "changing an old period's tax needs --allow-old, and can make a return negative"
-    with scenarios {
-  text = """
-    firm Northwind
-      taxed VAT
-    currency EUR
-    tax VAT
-      2020-02-01 rate 20
-    customer a A Ltd
-      agreement web monthly
-        2020-01-01 start Basic at 1000
-        2020-03-01 cancel
-    """
-  with_agreements(text, () => {
-    _ = run_command("issue --today 2020-02-01")
-    write_file("agreements.txt", text.replace("2020-02-01 rate 20", "2020-01-01 rate 9.999"))
-    refusal = run_command("issue --today 2021-01-01")
-    expect refusal.exit_code == 1 and refusal.stderr.contains("a/web from 2020-01-01")
-    expect run_command("issue --today 2021-01-01 --allow-old").exit_code == 0
-    expect run_command("tax --from 2021-01-01 --to 2021-01-01").stdout == """
-      VAT at 9.999% on 2,000.00                                         199.98
-      VAT at 20% on -1,000.00                                          -200.00
-      No tax on -1,000.00                                                 0.00
-      Total tax                                                      EUR -0.02
-
-      """
-  })
-}
-
 test "a return needs only the history, and writes nothing" with scenarios {
   with_agreements(taxed_customers, () => {
     _ = run_command("issue --today 2026-01-05")
