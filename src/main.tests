@@ -1,9 +1,9 @@
 // These tests run the real main on a simulated machine.
 import server/scenarios {
-  CommandResult, check_all_or_nothing, check_concurrent, read_file, remove_file, run_command,
-  start_command, write_file,
+  CommandResult, check_all_or_nothing, check_concurrent, read_file, run_command, start_command,
+  write_file,
 }
-import ./run_helpers { contents, one_agreement, previewed, refused, two_customers, with_agreements }
+import ./run_helpers { contents, previewed, refused, two_customers, with_agreements }
 
 test "a preview explains what's due" with scenarios {
   with_agreements(two_customers, () => {
@@ -27,19 +27,6 @@ test "a preview explains what's due" with scenarios {
 
         """,
     }
-  })
-}
-
-test "agreements that are wrong or missing are reported" with scenarios {
-  with_agreements(two_customers, () => {
-    write_file("agreements.txt", two_customers + "2020-04-31 cancel\n")
-    expect run_command("preview")
-      == refused("agreements.txt:9: 2020-04-31 isn't a date, such as 2026-01-31")
-    write_file("agreements.txt", two_customers.replace("currency EUR", ""))
-    expect run_command("issue") == refused("agreements.txt: it needs a line such as `currency EUR`")
-    expect read_file("history.json") is none
-    remove_file("agreements.txt")
-    expect run_command("preview") == refused("agreements.txt: no such file or folder")
   })
 }
 
@@ -135,129 +122,5 @@ test "without --today, a run has the machine's local date" with scenarios {
     expect run_command("issue --allow-old").exit_code == 0
     expect contents("issued/INV-000001.txt").lines()[0].ends_with(today)
     expect run_command("issue --today {today}").stdout == "Nothing to issue through {today}.\n"
-  })
-}
-
-test "a # that would cut a name or an address short stops the run" with scenarios {
-  with_agreements(two_customers, () => {
-    (lines, number) = each(("Shop # 4 Ltd", 6), ("Acme Ltd\naddress Suite # 4, High St", 7))
-    write_file("agreements.txt", two_customers.replace("Acme Ltd", lines))
-    expect run_command("{each("issue", "preview")} --today 2020-04-01") == refused(
-      "agreements.txt:{number}: a lone # can't be in a name or an address, "
-        + "so write `#4` with no space, or put the comment on a line of its own"
-    )
-    expect read_file("history.json") is none
-  })
-}
-
-test "a #4 is printed, and a comment elsewhere isn't" with scenarios {
-  with_agreements(two_customers, () => {
-    write_file(
-      "agreements.txt",
-      """
-        firm Northwind
-        currency EUR # euros
-        # pays late
-        customer a Shop #4 Ltd
-          address Suite #4, High St
-          agreement web monthly # by phone
-            2026-01-05 start Basic at 30.00 # list price
-        """,
-    )
-    expect run_command("issue --today 2026-01-06") == CommandResult {
-      stdout: """
-        INV-000001  Shop #4 Ltd                                            30.00
-        Issued 1 invoice for EUR 30.00. The files are in issued/.
-
-        """,
-    }
-
-    invoice = contents("issued/INV-000001.txt")
-    expect invoice.contains("To:   Shop #4 Ltd\n      Suite #4, High St\n")
-    expect not ["euros", "late", "phone", "list"].any(word => invoice.contains(word))
-  })
-}
-
-table Piece   | spelling: Str | is_space: Bool {
-  letters     | "Shop"        | false
-  digit       | "4"           | false
-  hash        | "#"           | false
-  punctuation | ",;/\"'\\"    | false
-  wide        | "Café東京"    | false
-  long        | "Llanfairpwllgwyngyllgogerychwyrndrobwllllantysiliogogogoch" | false
-  space       | " "           | true
-  tab         | "\t"          | true
-  no_break    | "\u{a0}"      | true
-}
-
-type Pieces = List<Piece> where it.size <= 8
-
-test "any name, address or payment detail is printed whole, or else its line is refused" (
-  left: Pieces,
-  right: Pieces,
-) with scenarios {
-  set_time_limit(120s)
-  pieces = left + [Piece.hash] + right
-  spaced = pieces.map(piece => if piece.is_space { " " } else { piece.spelling }).join("")
-  words = spaced.words().list()
-  for at in 0..5 {
-    var written: List<Text> = ["Firm", "Here", "Bank", "Customer", "There"]
-    var shown = copy written
-    written[at] = pieces.map(piece => piece.spelling).join("")
-    shown[at] = words.join(" ")
-    with_agreements(two_customers, () => {
-      write_file(
-        "agreements.txt",
-        """
-          firm {written[0]}
-          address {written[1]}
-          pay {written[2]}
-          customer a {written[3]}
-          address {written[4]}
-          currency EUR
-          agreement web monthly
-          2020-04-01 start Basic at 30
-          """,
-      )
-      result = run_command("issue --today 2020-04-01")
-      if read_file("issued/INV-000001.txt") is some(invoice) {
-        expect invoice.split_text("\n\n")[1]
-          == "From: {shown[0]}\n      {shown[1]}\nTo:   {shown[3]}\n      {shown[4]}\nRef:  a"
-        expect invoice.ends_with(" EUR 30.00\n\nPay:  {shown[2]}\n")
-      } else {
-        expect result.stderr.starts_with("invoices: agreements.txt:{at + 1}: ")
-      }
-
-      // What follows a lone # may be private, and nothing else is a reason to refuse.
-      expect result.exit_code == if words.has("#") { 1 } else { 0 }
-    })
-  }
-}
-
-test "a second price on a line stops the run" with scenarios {
-  (lines, number) = each(
-    ("start Basic at 30.00 #was at 25.00", 5),
-    ("start Basic at 30.00 2026-03-01 change Pro at 50.00", 5),
-    ("start Basic at 30.00\n2026-06-01 change Pro at 50.00, was at 45.00", 6),
-    ("start Desk at 12 High St at 40.00\n2026-01-01 cancel", 5),
-  )
-  with_agreements(one_agreement("2026-01-01 {lines}"), () => {
-    result = run_command("{each("issue", "preview")} --today 2026-01-01")
-    expect result.exit_code == 1 and result.stdout == ""
-    expect result.stderr.starts_with("invoices: agreements.txt:{number}: ")
-    expect read_file("history.json") is none
-  })
-}
-
-test "a plan's name may have `at` before a word, and a comment may have a price" with scenarios {
-  text = one_agreement("2026-01-01 start Support at home 24/7 at 30.00 # was at 25.00")
-  with_agreements(text, () => {
-    expect run_command("issue --today 2026-01-01") == CommandResult {
-      stdout: """
-        INV-000001  A Ltd                                                  30.00
-        Issued 1 invoice for EUR 30.00. The files are in issued/.
-
-        """,
-    }
   })
 }

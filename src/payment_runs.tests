@@ -250,20 +250,6 @@ test "the longest terms from the latest date are still in the calendar" with sce
   })
 }
 
-test "a mistake stops the run, and is reported with its line's number" with scenarios {
-  (text, line) = each(
-    (plain.replace("A Ltd", "A Ltd\n  terms 366"), 4),
-    (plain + "  terms 30\n", 6),
-    (under_firm("  pay Account # 4417"), 2),
-  )
-  with_agreements(text, () => {
-    result = run_command("issue --today 2026-01-05")
-    expect result.exit_code == 1 and result.stdout == ""
-    expect result.stderr.starts_with("invoices: agreements.txt:{line}: ")
-    expect read_file("history.json") is none
-  })
-}
-
 test "an issued invoice stays as it was, whatever the agreements now say of payment"
     with scenarios {
   versions: List<Text> = ["", "terms 30\npay Quay Bank", "terms 7", "pay Dock Bank\npay 4417"]

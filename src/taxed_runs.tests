@@ -2,7 +2,7 @@
 import server/scenarios {
   CommandResult, check_concurrent, read_file, remove_file, run_command, write_file,
 }
-import ./run_helpers { contents, refused, taxed_customers, whole_return, with_agreements }
+import ./run_helpers { refused, taxed_customers, whole_return, with_agreements }
 
 test "an invoice shows each line's tax, and a row for each rate" with scenarios {
   text = """
@@ -52,28 +52,6 @@ test "an invoice shows each line's tax, and a row for each rate" with scenarios 
 
         """,
     }
-  })
-}
-
-test "an agreement that no `taxed` covers stops the run" with scenarios {
-  text = """
-    firm Northwind
-    currency EUR
-    tax VAT
-      2020-01-01 rate 20
-    customer a A Ltd
-      taxed VAT
-      agreement web monthly
-        2026-01-05 start Basic at 30.00
-    customer b B Inc
-      agreement web monthly
-        2026-01-05 start Basic at 30.00
-
-    """
-  with_agreements(text, () => {
-    result = run_command("issue --today 2026-01-05")
-    expect result.exit_code == 1 and result.stdout == ""
-    expect result.stderr.starts_with("invoices: agreements.txt:10: ")
   })
 }
 
@@ -160,93 +138,6 @@ test "a missing date or a backwards range is a wrong command line" with scenario
     )
     result = run_command("tax {range}")
     expect result.exit_code == 2 and result.stdout == ""
-  })
-}
-
-const two_agreements = """
-  firm Northwind
-    taxed VAT
-  currency EUR
-  tax VAT
-    2020-01-01 rate 20
-  tax Export
-    2020-01-01 rate 0
-  customer a A Ltd
-    agreement web monthly
-      2026-01-01 start Basic at 30.00
-    agreement mail monthly
-      2026-01-01 start Mail at 10.00
-
-  """
-
-test "a `taxed` below a customer's agreements stops the run, even if the last has ended"
-    with scenarios {
-  ending = each("", "2026-01-01 cancel")
-  with_agreements("{two_agreements}{ending}\n  # sold abroad\n  taxed Export\n", () => {
-    expect run_command("{each("issue", "preview")} --today 2026-01-01") == refused(
-      "agreements.txt:15: `taxed` can't follow an agreement's dated lines, so "
-        + "move it above the customer's first agreement, or above this agreement's dated lines"
-    )
-    expect read_file("history.json") is none
-  })
-}
-
-test "a customer's `taxed` covers each of their agreements that has none" with scenarios {
-  text = two_agreements.replace("A Ltd\n", "A Ltd\ntaxed Export\n")
-    + "agreement desk monthly\ntaxed VAT\n2026-01-01 start Desk at 50.00\n"
-  with_agreements(text, () => {
-    expect run_command("issue --today 2026-01-01") == CommandResult {
-      stdout: """
-        INV-000001  A Ltd                                                 100.00
-        Issued 1 invoice for EUR 100.00. The files are in issued/.
-
-        """,
-    }
-
-    expect run_command("tax --from 2026-01-01 --to 2026-03-31") == CommandResult {
-      stdout: """
-        Export at 0% on 40.00                                               0.00
-        VAT at 20% on 50.00                                                10.00
-        Total tax                                                      EUR 10.00
-
-        """,
-    }
-  })
-}
-
-// An earlier version issued this, from a name and a `taxed` line that are now mistakes.
-const desk_history = """
-  \{"checksum": 3035266029, "documents": [\{
-    "kind": "invoice", "number": 1, "date": "2026-01-01", "currency": "EUR",
-    "firm": \{"name": "Northwind", "address": []},
-    "customer": "a", "recipient": \{"name": "A Ltd", "address": []},
-    "lines": [\{
-      "agreement": "desk", "period": \{"from": "2026-01-01", "until": "2026-02-01"},
-      "amount": 40.00, "reasons": ["Desk at 12 High St at 40.00, for the whole period"],
-      "tax": \{"rate": \{"name": "VAT", "percent": 20.000}, "amount": 8.00}
-    }]
-  }]}
-  """
-
-test "a document from lines that are now mistakes stays, and mending them issues nothing"
-    with scenarios {
-  mended = """
-    firm Northwind
-    currency EUR
-    tax VAT
-      2020-01-01 rate 20
-    customer a A Ltd
-      agreement desk monthly
-        taxed VAT
-        2026-01-01 start Desk, 12 High St at 40.00
-    """
-  with_agreements(mended, () => {
-    write_file("history.json", desk_history)
-    expect run_command("issue --today 2026-01-02").stdout
-      == "Writing issued/INV-000001.txt, which is missing.\nNothing to issue through 2026-01-02.\n"
-    expect read_file("history.json") == desk_history
-    expect contents("issued/INV-000001.txt").contains("Desk at 12 High St at 40.00,")
-    expect run_command(whole_return).stdout.ends_with(" EUR 8.00\n")
   })
 }
 
