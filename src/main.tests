@@ -1,9 +1,8 @@
-// These tests run the real main on a simulated machine.
-import server/scenarios {
-  CommandResult, check_all_or_nothing, check_concurrent, read_file, run_command, start_command,
-  write_file,
+// Everyday runs, and the command line. Each other subject of a whole run has a *_runs.tests file.
+import server/scenarios { CommandResult, read_file, run_command, write_file }
+import ./run_helpers {
+  contents, previewed, refused, taxed_customers, two_customers, with_agreements,
 }
-import ./run_helpers { contents, previewed, refused, two_customers, with_agreements }
 
 test "a preview explains what's due" with scenarios {
   with_agreements(two_customers, () => {
@@ -27,14 +26,6 @@ test "a preview explains what's due" with scenarios {
 
         """,
     }
-  })
-}
-
-test "a wrong command line exits with 2" with scenarios {
-  with_agreements(two_customers, () => {
-    expect run_command(
-      each("", "bill", "preview --today 2020-02-30", "preview --today 9999-01-01")
-    ).exit_code == 2
   })
 }
 
@@ -73,44 +64,6 @@ test "a backdated cancellation gets a credit note, and leaves the invoice alone"
   })
 }
 
-test "whatever fails, a run issues everything once or nothing" with scenarios {
-  with_agreements(two_customers, () => {
-    _ = run_command("issue --today 2020-05-01")
-    write_file("agreements.txt", two_customers + "2020-04-21 cancel\n")
-    check_all_or_nothing("issue --today 2020-05-05", reads: ["preview --today 2020-05-05"])
-  })
-}
-
-test "an invoice is still reported if its run's output was lost" with scenarios {
-  with_agreements(two_customers, () => {
-    first = start_command("issue --today 2020-04-01")
-    first.close_output()
-    expect first.wait_for_exit(1m) == 1
-    expect run_command("issue --today 2020-04-01").stdout.contains("INV-000001")
-    expect first.stderr().contains("What was due has been issued.")
-  })
-}
-
-// The second run is the first one's recovery, which can fail too.
-test "whatever fails, some run names each document that's issued" with scenarios {
-  with_agreements(two_customers, () => {
-    _ = run_command("issue --today 2020-05-01")
-    write_file("agreements.txt", two_customers + "2020-04-21 cancel\n")
-    command = "issue --today 2020-05-05"
-    var output = simulate(() => run_command(command).stdout + run_command(command).stdout)
-    output.add(run_command(command).stdout)
-    expect output.contains("INV-000002") and output.contains("CRN-000001")
-  })
-}
-
-test "two commands at once act as if one ran after the other" with scenarios {
-  (first, second) = (each("issue", "preview"), each("issue", "preview"))
-  with_agreements(
-    two_customers,
-    () => check_concurrent("{first} --today 2020-05-05", "{second} --today 2020-05-05"),
-  )
-}
-
 // The simulated clock starts at 09:00 UTC on 2027-03-01, when it's still February at UTC-10.
 test "without --today, a run has the machine's local date" with scenarios {
   (zone_name, today, tomorrow) =
@@ -122,5 +75,27 @@ test "without --today, a run has the machine's local date" with scenarios {
     expect run_command("issue --allow-old").exit_code == 0
     expect contents("issued/INV-000001.txt").lines()[0].ends_with(today)
     expect run_command("issue --today {today}").stdout == "Nothing to issue through {today}.\n"
+  })
+}
+
+test "a wrong command line exits with 2" with scenarios {
+  with_agreements(two_customers, () => {
+    expect run_command(
+      each("", "bill", "preview --today 2020-02-30", "preview --today 9999-01-01")
+    ).exit_code == 2
+  })
+}
+
+test "a missing date or a backwards range is a wrong command line" with scenarios {
+  with_agreements(taxed_customers, () => {
+    range = each(
+      "",
+      "--from 2026-01-01",
+      "--to 2026-01-01",
+      "--from 2026-01-02 --to 2026-01-01",
+      "--from 2026-01-01 --to 2026-02-30",
+    )
+    result = run_command("tax {range}")
+    expect result.exit_code == 2 and result.stdout == ""
   })
 }

@@ -1,10 +1,26 @@
-// These tests pause a run on a simulated machine, change its folder, and start another. Simulated
-// runs all have one working folder, so test/overlap.py has the cases with two.
+// Whole runs that overlap. Most of these tests pause a run, change its folder, and start another.
+// Simulated runs all have one working folder, so test/overlap.py has the cases with two.
 import file_details
 import io
 import sim
-import server/scenarios { CommandResult, main_host, read_file, run_command, write_file }
-import ./run_helpers { contents, one_agreement, refused, with_agreements }
+import server/scenarios {
+  CommandResult, check_concurrent, main_host, read_file, run_command, write_file,
+}
+import ./run_helpers {
+  contents, one_agreement, refused, taxed_customers, two_customers, whole_return, with_agreements,
+}
+
+test "two commands at once act as if one ran after the other" with scenarios {
+  (first, second) = (each("issue", "preview"), each("issue", "preview"))
+  with_agreements(
+    two_customers,
+    () => check_concurrent("{first} --today 2020-05-05", "{second} --today 2020-05-05"),
+  )
+}
+
+test "a return beside a run counts all of its documents or none" with scenarios {
+  with_agreements(taxed_customers, () => check_concurrent("issue --today 2026-02-05", whole_return))
+}
 
 const agreements = one_agreement("2026-01-01 start Basic at 30")
 

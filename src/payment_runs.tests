@@ -1,4 +1,4 @@
-// These tests run the real main on a simulated machine, for a firm that says when and how to pay.
+// Whole runs for a firm that says when and how to pay.
 import server/scenarios { CommandResult, read_file, remove_file, run_command, write_file }
 import ./run_helpers { one_agreement, with_agreements }
 

@@ -1,7 +1,5 @@
-// These tests run the real main on a simulated machine, for a firm that charges tax.
-import server/scenarios {
-  CommandResult, check_concurrent, read_file, remove_file, run_command, write_file,
-}
+// Whole runs for a firm that charges tax, and its returns.
+import server/scenarios { CommandResult, read_file, remove_file, run_command, write_file }
 import ./run_helpers { refused, taxed_customers, whole_return, with_agreements }
 
 test "an invoice shows each line's tax, and a row for each rate" with scenarios {
@@ -120,24 +118,6 @@ test "a return needs only the history, and writes nothing" with scenarios {
     remove_file("issued/INV-000001.txt")
     expect run_command(whole_return).stdout.ends_with(" EUR 2.01\n")
     expect read_file("history.json") == saved and read_file("issued/INV-000001.txt") is none
-  })
-}
-
-test "a return beside a run counts all of its documents or none" with scenarios {
-  with_agreements(taxed_customers, () => check_concurrent("issue --today 2026-02-05", whole_return))
-}
-
-test "a missing date or a backwards range is a wrong command line" with scenarios {
-  with_agreements(taxed_customers, () => {
-    range = each(
-      "",
-      "--from 2026-01-01",
-      "--to 2026-01-01",
-      "--from 2026-01-02 --to 2026-01-01",
-      "--from 2026-01-01 --to 2026-02-30",
-    )
-    result = run_command("tax {range}")
-    expect result.exit_code == 2 and result.stdout == ""
   })
 }
 
