@@ -132,6 +132,7 @@ test "any name, address or payment detail is printed whole, or else its line is 
 test "a second price on a line stops the run" with scenarios {
   (lines, number) = each(
     ("start Basic at 30.00 #was at 25.00", 5),
+    ("start Basic at .50 #was at .25", 5),
     ("start Basic at 30.00 2026-03-01 change Pro at 50.00", 5),
     ("start Basic at 30.00\n2026-06-01 change Pro at 50.00, was at 45.00", 6),
     ("start Desk at 12 High St at 40.00\n2026-01-01 cancel", 5),

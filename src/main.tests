@@ -1,7 +1,7 @@
 // Everyday runs, and the command line. Each other subject of a whole run has a *_runs.tests file.
 import server/scenarios { CommandResult, read_file, run_command, write_file }
 import ./run_helpers {
-  contents, previewed, refused, taxed_customers, two_customers, with_agreements,
+  contents, one_agreement, previewed, refused, taxed_customers, two_customers, with_agreements,
 }
 
 test "a preview explains what's due" with scenarios {
@@ -22,6 +22,68 @@ test "a preview explains what's due" with scenarios {
         Total due                                                      EUR 30.00
         ------------------------------------------------------------------------
         Would issue 1 invoice for EUR 30.00.
+        This is a preview, and nothing has been issued.
+
+        """,
+    }
+  })
+}
+
+test "billing on the 31st returns to that day after a shorter month" with scenarios {
+  with_agreements(one_agreement("2024-01-31 start Basic at 30.00"), () => {
+    expect run_command("preview --today 2024-04-30") == CommandResult {
+      stdout: """
+        Invoice INV-000001                                            2024-04-30
+
+        From: Northwind
+        To:   A Ltd
+        Ref:  a
+
+        web, 2024-01-31 to 2024-02-28                                      30.00
+            Basic at 30.00, for the whole period
+        web, 2024-02-29 to 2024-03-30                                      30.00
+            Basic at 30.00, for the whole period
+        web, 2024-03-31 to 2024-04-29                                      30.00
+            Basic at 30.00, for the whole period
+        web, 2024-04-30 to 2024-05-30                                      30.00
+            Basic at 30.00, for the whole period
+
+        Total due                                                     EUR 120.00
+        ------------------------------------------------------------------------
+        Would issue 1 invoice for EUR 120.00.
+        This is a preview, and nothing has been issued.
+
+        """,
+    }
+  })
+}
+
+test "a period is charged by the day, and a change during a pause waits for its end"
+    with scenarios {
+  lines = """
+    2026-04-01 start Basic at 30.00
+    2026-04-21 resume
+    2026-04-11 pause
+    2026-04-15 change Pro at 90.00
+    """
+  with_agreements(one_agreement(lines), () => {
+    expect run_command("preview --today 2026-04-01") == CommandResult {
+      stdout: """
+        Invoice INV-000001                                            2026-04-01
+
+        From: Northwind
+        To:   A Ltd
+        Ref:  a
+
+        web, 2026-04-01 to 2026-04-30                                      40.00
+            Basic at 30.00, for 10 of 30 days (2026-04-01 to 2026-04-10)
+            Paused, for 10 of 30 days (2026-04-11 to 2026-04-20)
+            Pro at 90.00, for 10 of 30 days (2026-04-21 to 2026-04-30)
+            By the day, the period costs 40.00
+
+        Total due                                                      EUR 40.00
+        ------------------------------------------------------------------------
+        Would issue 1 invoice for EUR 40.00.
         This is a preview, and nothing has been issued.
 
         """,
@@ -97,5 +159,7 @@ test "a missing date or a backwards range is a wrong command line" with scenario
     )
     result = run_command("tax {range}")
     expect result.exit_code == 2 and result.stdout == ""
+    expect run_command("tax --from 2026-06-30 --to 2026-04-01").stderr
+      .contains("--from is after --to")
   })
 }

@@ -43,6 +43,35 @@ test "a removed agreement is only credited on request" with scenarios {
   })
 }
 
+test "refused runs leave nothing behind, so a later credit is for just what was invoiced"
+    with scenarios {
+  text = one_agreement("2026-04-01 start Basic at 30.00")
+  with_agreements(text, () => {
+    expect run_command("issue --today 2026-05-01") == CommandResult {
+      stdout: """
+        INV-000001  A Ltd                                                  60.00
+        Issued 1 invoice for EUR 60.00. The files are in issued/.
+
+        """,
+    }
+
+    expect run_command("issue --today 2026-04-30")
+      == refused("INV-000001 is dated 2026-05-01, so a run can't be dated 2026-04-30")
+    write_file("agreements.txt", text.replace("EUR", "USD"))
+    expect run_command("issue --today 2026-06-01")
+      == refused("INV-000001 is in EUR, so the currency can't be USD")
+
+    write_file("agreements.txt", "firm Northwind\ncurrency EUR\n")
+    expect run_command("issue --today 2026-06-01 --credit-removed") == CommandResult {
+      stdout: """
+        CRN-000001  A Ltd                                                  60.00
+        Issued 1 credit note for EUR 60.00. The files are in issued/.
+
+        """,
+    }
+  })
+}
+
 test "another customer's agreement with the same id doesn't hide a removal" with scenarios {
   with_agreements(two_customers, () => {
     _ = run_command("issue --today 2020-05-01")
@@ -132,6 +161,21 @@ test "each agreement is named once, with the earliest of its old periods" with s
     write_file("agreements.txt", edited)
     expect run_command("issue --today 2022-01-01")
       == refused(old_warning("bo/domain from 2020-01-01, acme/web from 2020-04-01"))
+  })
+}
+
+test "ids with a slash can spell one name for two agreements, which are still told apart"
+    with scenarios {
+  firm = "firm Northwind\ncurrency EUR\n"
+  first = "customer a/b A\nagreement c yearly\n2020-01-01 start Basic at 30\n"
+  second = "customer a A\nagreement b/c yearly\n2020-02-01 start Basic at 30\n"
+  with_agreements(firm + first + second, () => {
+    expect run_command("issue --today 2022-01-01")
+      == refused(old_warning("a/b/c from 2020-01-01, a/b/c from 2020-02-01"))
+    expect run_command("issue --today 2022-01-01 --allow-old").exit_code == 0
+
+    write_file("agreements.txt", firm + each(first, second, ""))
+    expect run_command("issue --today 2022-01-01") == refused(removal_warning("a/b/c"))
   })
 }
 
