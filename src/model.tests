@@ -3,7 +3,9 @@
 import time { Date }
 import server/scenarios { read_file, run_command, write_file }
 import ./main
-import ./printed { Item, Levy, Printed, Rate, TaxRow, read_cents, read_document, read_tax_row }
+import ./printed {
+  DayPlan, Item, Printed, TaxRate, TaxRow, read_cents, read_document, read_tax_row,
+}
 import ./run_helpers { previewed }
 
 // Days since 2019-12-01, which cover a leap day and two other Februaries.
@@ -65,19 +67,21 @@ table TaxName | word: Str {
 type Thousandths = Int where 0 <= it <= 100_000
 
 // A rate that's none is 20%, so that two often agree. Of two on one day, only the last is written.
-type TaxRates = List<(Start, Thousandths?)> where 1 <= it.size <= 4
+type RateLines = List<(Start, Thousandths?)> where 1 <= it.size <= 4
 
 // The firm's taxes, and the `taxed` line under each heading.
-data Regime { rates: [TaxRates; 2], firm: TaxName, customers: [TaxName?; 2], deals: [TaxName?; 3] }
+data Regime { rates: [RateLines; 2], firm: TaxName, customers: [TaxName?; 2], deals: [TaxName?; 3] }
 
-type TermDays = Int where 0 <= it <= 365
-type Accounts = List<u8> where it.size <= 3
+// The days allowed for payment.
+type Terms = Int where 0 <= it <= 365
 
-// The `terms` line under each heading, and an account's number for each of the firm's `pay` lines.
+type BankAccounts = List<u8> where it.size <= 3
+
+// The `terms` line under each heading, and a bank account's number for each of the `pay` lines.
 data Payment {
-  firm: TermDays? = none,
-  customers: [TermDays?; 2] = [none, none],
-  accounts: Accounts = [],
+  firm: Terms? = none,
+  customers: [Terms?; 2] = [none, none],
+  bank_accounts: BankAccounts = [],
 }
 
 // The options that a run is given.
@@ -150,57 +154,57 @@ fn Deal.renews_on(self, day: Int) -> Bool {
     and (date.day == billing_day or (is_end_of_month and date.day < billing_day))
 }
 
-// Returns a rate for each of the days from `from` up to, but not including, `until`.
-fn Deal.rates(self, from: Int, until: Int) -> List<Rate> {
+// Returns a plan for each of the days from `from` up to, but not including, `until`.
+fn Deal.plans(self, from: Int, until: Int) -> List<DayPlan> {
   timeline = @timeline()
   List.filled_by(until - from, offset => {
     day = from + offset
-    if day < @start.day() { return Rate { name: "Not started" } }
-    var plan = Rate { name: "First", price: @price }, is_paused = false
+    if day < @start.day() { return DayPlan { name: "Not started" } }
+    var plan = DayPlan { name: "First", price: @price }, is_paused = false
     for entry in timeline {
       if entry.day > day { break }
       match entry.event {
-        :change(price) => plan = Rate { name: "Plan{entry.position}", price }
+        :change(price) => plan = DayPlan { name: "Plan{entry.position}", price }
         :pause_or_resume => is_paused = not is_paused
-        :cancel => return Rate { name: "Cancelled" }
+        :cancel => return DayPlan { name: "Cancelled" }
       }
     }
 
-    if is_paused { Rate { name: "Paused" } } else { plan }
+    if is_paused { DayPlan { name: "Paused" } } else { plan }
   })
 }
 
-fn cost_of(rates: [Rate]) -> Int {
-  (2 * rates.sum(rate => rate.price) + rates.size) / (2 * rates.size)
+fn cost_of(plans: [DayPlan]) -> Int {
+  (2 * plans.sum(plan => plan.price) + plans.size) / (2 * plans.size)
 }
 
 // One period of one agreement. Both `first` and `last` are included.
-data Term { customer: Text, agreement: Text, first: Date, last: Date }
+data DealPeriod { customer: Text, agreement: Text, first: Date, last: Date }
 
 fn Regime.rates_by_day(self, name: TaxName) -> Map<Int, Int> {
   Map.of(@rates[Int(name)], ((start, rate)) => (start.day(), Int(rate else 20_000)))
 }
 
-fn Regime.levy_on(self, due_day: Int, slot: Int, customer: Customer) -> Levy? {
+fn Regime.rate_on(self, due_day: Int, slot: Int, customer: Customer) -> TaxRate? {
   name = @deals[slot] else @customers[Int(customer)] else @firm
   rates = @rates_by_day(name)
   for day in reverse 0..due_day + 1 {
-    if rates.get(day) is some(thousandths) { return Levy { name: name.word, thousandths } }
+    if rates.get(day) is some(thousandths) { return TaxRate { name: name.word, thousandths } }
   }
 
   none
 }
 
-data Due { rates: List<Rate>, levy: Levy? }
+data Due { plans: List<DayPlan>, rate: TaxRate? }
 
 fn Due.tax(self) -> Int {
-  exact = cost_of(@rates) * (@levy?.thousandths else 0)
+  exact = cost_of(@plans) * (@rate?.thousandths else 0)
   exact / 100_000 + if exact % 100_000 >= 50_000 { 1 } else { 0 }
 }
 
 // Returns each period that has come due.
-fn due_terms(deals: Map<Int, Deal>, regime: Regime?, today: Int) -> Map<Term, Due> {
-  var terms = Map<Term, Due>()
+fn due_periods(deals: Map<Int, Deal>, regime: Regime?, today: Int) -> Map<DealPeriod, Due> {
+  var periods = Map<DealPeriod, Due>()
   for slot, deal in deals {
     var from = deal.start.day()
     if today < from { continue }
@@ -209,23 +213,23 @@ fn due_terms(deals: Map<Int, Deal>, regime: Regime?, today: Int) -> Map<Term, Du
       var until = from + 1
       while not deal.renews_on(until) { until += 1 }
       (first, last) = (date_of(from), date_of(until - 1))
-      term = Term { customer: deal.customer.id, agreement: "deal{slot}", first, last }
-      levy = regime?.levy_on(max(from, deal.start.day()), slot, deal.customer)
-      terms[term] = Due { rates: deal.rates(from, until), levy }
+      period = DealPeriod { customer: deal.customer.id, agreement: "deal{slot}", first, last }
+      rate = regime?.rate_on(max(from, deal.start.day()), slot, deal.customer)
+      periods[period] = Due { plans: deal.plans(from, until), rate }
       from = until
     }
   }
 
-  terms
+  periods
 }
 
 fn taxed_line(name: TaxName?) -> Text { name.map(known => "taxed {known.word}\n") else "" }
 
-fn terms_line(days: TermDays?) -> Text { days.map(known => "terms {known}\n") else "" }
+fn terms_line(days: Terms?) -> Text { days.map(known => "terms {known}\n") else "" }
 
 fn agreements_text(deals: Map<Int, Deal>, regime: Regime?, payment: Payment) -> Text {
   var text = "firm Northwind\n{taxed_line(regime?.firm)}{terms_line(payment.firm)}"
-  for account in payment.accounts { text.add("pay Account {account}\n") }
+  for number in payment.bank_accounts { text.add("pay Account {number}\n") }
   text.add("currency EUR\n")
   for customer in Customer.all {
     // Once they have no agreements, Ann stays in the file and Bob is deleted from it.
@@ -259,8 +263,8 @@ fn documents(prefix: Str) -> List<Text> {
   texts
 }
 
-fn term_of(document: Printed, item: Item) -> Term {
-  Term {
+fn period_of(document: Printed, item: Item) -> DealPeriod {
+  DealPeriod {
     customer: document.customer,
     agreement: item.agreement,
     first: item.first,
@@ -270,17 +274,19 @@ fn term_of(document: Printed, item: Item) -> Term {
 
 // Adds up the lines for each tax and rate, in the order in which they're to be shown.
 fn rows_of(items: [Item]) -> List<TaxRow> {
-  rows = items.group_by(item => item.levy).map((levy, group) => {
-    TaxRow { levy, amount: group.sum(item => item.amount), tax: group.sum(item => item.tax) }
+  rows = items.group_by(item => item.rate).map((rate, group) => {
+    TaxRow { rate, amount: group.sum(item => item.amount), tax: group.sum(item => item.tax) }
   })
 
-  rows.sorted_by(row => (row.levy?.name else "~", row.levy?.thousandths else 0))
+  rows.sorted_by(row => (row.rate?.name else "~", row.rate?.thousandths else 0))
 }
 
-fn items_by_term(documents: [Printed]) -> Map<Term, List<Item>> {
-  var items = Map<Term, List<Item>>()
+fn items_by_period(documents: [Printed]) -> Map<DealPeriod, List<Item>> {
+  var items = Map<DealPeriod, List<Item>>()
   for document in documents {
-    for item in document.items { items.get_or_insert(term_of(document, item), []).push(item) }
+    for item in document.items {
+      items.get_or_insert(period_of(document, item), []).push(item)
+    }
   }
 
   items
@@ -288,38 +294,38 @@ fn items_by_term(documents: [Printed]) -> Map<Term, List<Item>> {
 
 // A period that was billed wrongly gets one line, for the difference. If its tax has changed, it
 // gets two, which both say so. No other period gets any.
-fn check_lines(issued: [Printed], earlier: [Printed], due: Map<Term, Due>) {
-  (lines, billed) = (items_by_term(issued), items_by_term(earlier))
-  for term in Set.of(due.keys() + billed.keys() + lines.keys()) {
-    standing = rows_of(billed.get(term) else []).filter(row => row.amount != 0 or row.tax != 0)
+fn check_lines(issued: [Printed], earlier: [Printed], due: Map<DealPeriod, Due>) {
+  (lines, billed) = (items_by_period(issued), items_by_period(earlier))
+  for period in Set.of(due.keys() + billed.keys() + lines.keys()) {
+    standing = rows_of(billed.get(period) else []).filter(row => row.amount != 0 or row.tax != 0)
     expect standing.size <= 1
-    nothing = TaxRow { levy: none, amount: 0, tax: 0 }
+    nothing = TaxRow { rate: none, amount: 0, tax: 0 }
     was = standing.first() else nothing
-    now = due.get(term).map(each => {
-      TaxRow { levy: each.levy, amount: cost_of(each.rates), tax: each.tax() }
+    now = due.get(period).map(each => {
+      TaxRow { rate: each.rate, amount: cost_of(each.plans), tax: each.tax() }
     }) else nothing
 
-    is_retaxed = was.amount > 0 and now.amount > 0 and was.levy != now.levy
+    is_retaxed = was.amount > 0 and now.amount > 0 and was.rate != now.rate
     expected: List<TaxRow> = if is_retaxed {
-      [now, TaxRow { levy: was.levy, amount: -was.amount, tax: -was.tax }]
+      [now, TaxRow { rate: was.rate, amount: -was.amount, tax: -was.tax }]
     } else if now.amount != was.amount {
-      levy = if now.amount > 0 { now.levy } else { was.levy }
-      [TaxRow { levy, amount: now.amount - was.amount, tax: now.tax - was.tax }]
+      rate = if now.amount > 0 { now.rate } else { was.rate }
+      [TaxRow { rate, amount: now.amount - was.amount, tax: now.tax - was.tax }]
     } else {
       []
     }
 
-    items = lines.get(term) else []
+    items = lines.get(period) else []
     expect items.flat_map(item => rows_of([item])) == expected
     for item in items {
-      expect item.tax_change() == if is_retaxed { some((was.levy, now.levy)) } else { none }
+      expect item.tax_change() == if is_retaxed { some((was.rate, now.rate)) } else { none }
     }
   }
 }
 
 fn check_foot(document: Printed) {
   expect document.total == document.items.sum(item => item.amount + item.tax)
-  if document.items.all(item => item.levy is none) {
+  if document.items.all(item => item.rate is none) {
     expect document.foot == []
     return
   }
@@ -328,7 +334,7 @@ fn check_foot(document: Printed) {
   ["Subtotal", subtotal] = document.foot[0].words().list() else panic("it has no subtotal")
   expect sign * read_cents(subtotal) == document.items.sum(item => item.amount)
   rows = document.foot[1..].map(line => read_tax_row(line))
-  expect rows.map(row => TaxRow { levy: row.levy, amount: sign * row.amount, tax: sign * row.tax })
+  expect rows.map(row => TaxRow { rate: row.rate, amount: sign * row.amount, tax: sign * row.tax })
     == rows_of(document.items)
 }
 
@@ -340,8 +346,8 @@ fn check_closing(document: Printed, payment: Payment, today: Int) {
       expected.push("Payment is due by {date_of(today + days)}.")
     }
 
-    for at, account in payment.accounts {
-      expected.push("{if at == 0 { "Pay:  " } else { "      " }}Account {account}")
+    for at, number in payment.bank_accounts {
+      expected.push("{if at == 0 { "Pay:  " } else { "      " }}Account {number}")
     }
   }
 
@@ -369,21 +375,26 @@ fn check_return(issued: [Printed], from: Date, to: Date) {
   expect read_cents(total) == items.sum(item => item.tax)
 }
 
-fn check_explanation(term: Term, item: Item, earlier: [Printed], due: Map<Term, Due>) {
+fn check_explanation(
+  period: DealPeriod,
+  item: Item,
+  earlier: [Printed],
+  due: Map<DealPeriod, Due>,
+) {
   // The customer can work the amount out from the explanation alone.
   said = item.explanation()
-  expect said.cost == if said.rates.is_empty() { 0 } else { cost_of(said.rates) }
+  expect said.cost == if said.plans.is_empty() { 0 } else { cost_of(said.plans) }
   expect item.amount == said.cost - said.earlier.sum(pair => pair.1)
 
   // And what it says is true, of each day and of each earlier document. After a change of tax,
   // the days are only on the invoice, and the earlier documents only on the credit note.
   is_retaxed = item.tax_change() is not none
-  expect said.rates
-    == if is_retaxed and item.amount < 0 { [] } else { due.get(term)?.rates else [] }
+  expect said.plans
+    == if is_retaxed and item.amount < 0 { [] } else { due.get(period)?.plans else [] }
   var billed = List<(Text, Int)>()
   for document in earlier {
     for other in document.items {
-      if term_of(document, other) == term { billed.push((document.label, other.amount)) }
+      if period_of(document, other) == period { billed.push((document.label, other.amount)) }
     }
   }
 
@@ -460,11 +471,11 @@ fn run_and_compare(
 
   issued = new_texts.map(text => read_document(text))
   earlier = (old_invoices + old_credit_notes).map(text => read_document(text))
-  due = due_terms(deals, regime, today)
+  due = due_periods(deals, regime, today)
   check_lines(issued, earlier, due)
   for document in issued {
     for item in document.items {
-      check_explanation(term_of(document, item), item, earlier, due)
+      check_explanation(period_of(document, item), item, earlier, due)
     }
 
     expect document.date == date_of(today)
@@ -477,8 +488,8 @@ fn run_and_compare(
 
   for customer in Customer.all {
     theirs = (earlier + issued).filter(document => document.customer == customer.id)
-    charges = due.filter_map((term, each) => {
-      if term.customer == customer.id { cost_of(each.rates) + each.tax() } else { none }
+    charges = due.filter_map((period, each) => {
+      if period.customer == customer.id { cost_of(each.plans) + each.tax() } else { none }
     })
 
     expect theirs.sum(document => document.total) == charges.sum()

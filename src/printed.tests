@@ -8,12 +8,12 @@ pub data Item {
   last: Date,
   amount: Int,
   reasons: List<Text> = [],
-  levy: Levy? = none,
+  rate: TaxRate? = none,
   tax: Int = 0,
 }
 
 // A tax's name, and its rate in thousandths of a percent.
-pub data Levy { name: Text, thousandths: Int }
+pub data TaxRate { name: Text, thousandths: Int }
 
 // `foot` has the lines between the items and the total, and `closing` those of any last paragraph.
 pub data Printed {
@@ -26,7 +26,7 @@ pub data Printed {
   closing: List<Text>,
 }
 
-pub data TaxRow { levy: Levy?, amount: Int, tax: Int }
+pub data TaxRow { rate: TaxRate?, amount: Int, tax: Int }
 
 pub fn read_cents(word: Str) -> Int {
   (whole, some(cents)) = word.cut('.') else panic("{word} has no cents")
@@ -36,19 +36,19 @@ pub fn read_cents(word: Str) -> Int {
 
 fn read_date(word: Str) -> Date { Date.parse(word) else panic("{word} isn't a date") }
 
-fn read_levy(text: Str) -> Levy? {
+fn read_tax_rate(text: Str) -> TaxRate? {
   if text is "none" | "No tax" { return none }
   [name, "at", percent] = text.words().list() else panic("{text} isn't a tax")
   (whole, fraction) = (percent.strip_suffix("%") else panic("{text} has no %")).cut('.')
   if fraction is some(digits) { expect not digits.is_empty() and not digits.ends_with("0") }
   thousandths = "{whole}{(fraction else "").pad_end(3, '0')}".to_int() else panic("not a rate")
-  Levy { name, thousandths }
+  TaxRate { name, thousandths }
 }
 
 pub fn read_tax_row(line: Str) -> TaxRow {
-  (levy, some(rest)) = line.cut_text(" on ") else panic("{line} isn't a row")
+  (rate, some(rest)) = line.cut_text(" on ") else panic("{line} isn't a row")
   [amount, tax] = rest.words().list() else panic("{line} doesn't have two amounts")
-  TaxRow { levy: read_levy(levy), amount: read_cents(amount), tax: read_cents(tax) }
+  TaxRow { rate: read_tax_rate(rate), amount: read_cents(amount), tax: read_cents(tax) }
 }
 
 pub fn read_document(text: Str) -> Printed {
@@ -70,9 +70,9 @@ pub fn read_document(text: Str) -> Printed {
   for line in body.lines() {
     if line.strip_prefix("    ") is some(reason) {
       edit item = items[items.size - 1]
-      expect item.levy is none  // Nothing follows a line's tax.
-      if reason.cut_text(": ") is (levy, some(tax)) {
-        item.levy = read_levy(levy)
+      expect item.rate is none  // Nothing follows a line's tax.
+      if reason.cut_text(": ") is (rate, some(tax)) {
+        item.rate = read_tax_rate(rate)
         item.tax = sign * read_cents(tax)
       } else {
         item.reasons.push(reason)
@@ -103,19 +103,19 @@ pub fn read_document(text: Str) -> Printed {
 }
 
 // What a day is called in an explanation, and the price that applies on it.
-pub data Rate { name: Text, price: Int = 0 }
+pub data DayPlan { name: Text, price: Int = 0 }
 
-// `rates` has each day of the period, and is empty if it's said not to be due. `earlier` has the
+// `plans` has each day of the period, and is empty if it's said not to be due. `earlier` has the
 // label and the amount of each document that's said to have billed it.
-pub data Explanation { rates: List<Rate> = [], cost: Int, earlier: List<(Text, Int)> }
+pub data Explanation { plans: List<DayPlan> = [], cost: Int, earlier: List<(Text, Int)> }
 
 const tax_change_prefix = "Its tax has changed from "
 
 // Returns the old tax and the new one, if the line says that it has changed.
-pub fn Item.tax_change(self) -> (Levy?, Levy?)? {
+pub fn Item.tax_change(self) -> (TaxRate?, TaxRate?)? {
   reason = try @reasons.first_where(reason => reason.starts_with(tax_change_prefix))
   (was, some(now)) = reason.trim_prefix(tax_change_prefix).cut_text(" to ") else panic("no new tax")
-  (read_levy(was), read_levy(now))
+  (read_tax_rate(was), read_tax_rate(now))
 }
 
 // Fails the test unless the days that are listed make up the period.
@@ -130,30 +130,30 @@ pub fn Item.explanation(self) -> Explanation {
       return Explanation { cost: 0, earlier }
     }
 
-    rate = read_rate(@reasons[0].strip_suffix(", for the whole period") else panic("not whole"))
-    return Explanation { rates: List.filled(length, rate), cost: rate.price, earlier }
+    plan = read_day_plan(@reasons[0].strip_suffix(", for the whole period") else panic("not whole"))
+    return Explanation { plans: List.filled(length, plan), cost: plan.price, earlier }
   }
 
-  var rates = List<Rate>()
+  var plans = List<DayPlan>()
   for reason in @reasons[..count - 1] {
-    (rate, some(rest)) = reason.cut_text(", for ") else panic("{reason} has no days")
+    (plan, some(rest)) = reason.cut_text(", for ") else panic("{reason} has no days")
     days = rest.cut(' ').0.to_int() else panic("{reason} has no number of days")
-    (from, to) = (@date_of(rates.size), @date_of(rates.size + days - 1))
+    (from, to) = (@date_of(plans.size), @date_of(plans.size + days - 1))
     expect days > 0
     expect rest == "{days} of {length} days ({if days == 1 { "{from}" } else { "{from} to {to}" }})"
-    rates.grow_by(days, read_rate(rate))
+    plans.grow_by(days, read_day_plan(plan))
   }
 
-  expect rates.size == length
+  expect plans.size == length
   cost = @reasons[count - 1].strip_prefix("By the day, the period costs ") else panic("no cost")
-  Explanation { rates, cost: read_cents(cost), earlier }
+  Explanation { plans, cost: read_cents(cost), earlier }
 }
 
 fn Item.date_of(self, day: Int) -> Date { Date.from_day_number(@first.day_number() + day) }
 
-fn read_rate(text: Str) -> Rate {
+fn read_day_plan(text: Str) -> DayPlan {
   (name, price) = text.cut_text(" at ")
-  Rate { name, price: read_cents(price else "0.00") }
+  DayPlan { name, price: read_cents(price else "0.00") }
 }
 
 fn read_earlier(reason: Str) -> (Text, Int) {
