@@ -3,28 +3,13 @@
 import time { Date }
 import unicode
 import ./agreements {
-  Agreement, Book, Change, Money, Party, Percent, Plan, Price, RateChange, Status, Tax, Terms,
-  Thousandths, max_price, status_on,
+  Book, Money, Party, Percent, Plan, Price, RateChange, Tax, Terms, Thousandths, max_price,
 }
-import ./calendar { Frequency, InputDate, Schedule }
+import ./calendar { Frequency, InputDate }
+import ./problem { Mistake }
+import ./timeline { Action, Event, WrittenAgreement }
 
-// `line` is none if something is missing from the whole file.
-pub data Mistake { line: Int?, message: Text }
-
-type Action = start(Plan) | change(Plan) | pause | resume | cancel
-data Event { line: Int, date: InputDate, action: Action }
-
-// An agreement as it's written, before its events are put in order and checked.
-data Draft {
-  line: Int,
-  customer: Text,
-  id: Text,
-  frequency: Frequency,
-  renewal: InputDate?,
-  events: List<Event> = [],
-}
-
-data TaxDraft { line: Int, tax: Tax }
+data WrittenTax { line: Int, tax: Tax }
 
 // A `taxed` line. Its tax may be defined further down, so the name is looked up at the end.
 data Taxed { line: Int, name: Text }
@@ -39,8 +24,8 @@ type Parser {
   currency: Text? = none,
   customers: Map<Text, Party> = Map(),
   agreement_ids: Set<(Text, Text)> = Set(),
-  drafts: List<Draft> = [],
-  taxes: Map<Text, TaxDraft> = Map(),
+  agreements: List<WrittenAgreement> = [],
+  taxes: Map<Text, WrittenTax> = Map(),
   taxed: Map<Section, Taxed> = Map(),
   firm_terms: Terms? = none,
   customer_terms: Map<Text, Terms> = Map(),
@@ -58,12 +43,12 @@ pub fn parse(text: Str) -> Book {
   currency = parser.currency
     else fail Mistake { line: none, message: "it needs a line such as `currency EUR`" }
   parser.check_taxes()
-  finished = parser.drafts.map(draft => finish(draft, parser.tax_for(draft)))
+  built = parser.agreements.map(each => timeline.build_agreement(each, parser.tax_for(each)))
   Book {
     firm,
     currency,
     customers: parser.customers,
-    agreements: finished,
+    agreements: built,
     firm_terms: parser.firm_terms,
     customer_terms: parser.customer_terms,
     payment_details: parser.payment_details,
@@ -196,14 +181,14 @@ fn Parser.read_agreement(edit self, words: [Str]) {
     fail @mistake("{customer} already has an agreement {id}")
   }
 
-  @drafts.push(Draft { line: @line, customer, id, frequency, renewal })
+  @agreements.push(WrittenAgreement { line: @line, customer, id, frequency, renewal })
   @section = :agreement(customer, id)
 }
 
 fn Parser.read_tax(edit self, words: [Str]) {
   [name] = words else fail @mistake("expected `tax NAME`, with one word for the name")
   if @taxes.has(name) { fail @mistake("there's already a tax {name}") }
-  @taxes[name] = TaxDraft { line: @line, tax: Tax { name } }
+  @taxes[name] = WrittenTax { line: @line, tax: Tax { name } }
   @section = :tax(name)
 }
 
@@ -214,7 +199,7 @@ fn Parser.read_taxed(edit self, words: [Str]) {
   }
 
   // There it could be meant for the agreement or for the whole customer.
-  if @section is :agreement(_, _) and not @drafts[@drafts.size - 1].events.is_empty() {
+  if @section is :agreement(_, _) and not @agreements[@agreements.size - 1].events.is_empty() {
     fail @mistake(
       "`taxed` can't follow an agreement's dated lines, so move it above the customer's first "
         + "agreement, or above this agreement's dated lines"
@@ -260,7 +245,7 @@ fn Parser.read_event(edit self, date: InputDate, words: [Str]) {
     )
   }
 
-  @drafts[@drafts.size - 1].events.push(Event { line: @line, date, action })
+  @agreements[@agreements.size - 1].events.push(Event { line: @line, date, action })
 }
 
 fn Parser.read_date(self, word: Str) -> InputDate {
@@ -317,9 +302,9 @@ fn read_decimal<D: Decimal>(word: Str) -> D? {
 }
 
 fn Parser.check_taxes(self) {
-  for name, draft in @taxes {
-    if draft.tax.changes.is_empty() {
-      fail Mistake { line: draft.line, message: "{name} needs a line `DATE rate PERCENT`" }
+  for name, written in @taxes {
+    if written.tax.changes.is_empty() {
+      fail Mistake { line: written.line, message: "{name} needs a line `DATE rate PERCENT`" }
     }
   }
 
@@ -330,167 +315,15 @@ fn Parser.check_taxes(self) {
   }
 }
 
-fn Parser.tax_for(self, draft: Draft) -> Tax? {
+fn Parser.tax_for(self, written: WrittenAgreement) -> Tax? {
   if @taxes.is_empty() { return none }
-  taxed = @taxed.get(:agreement(draft.customer, draft.id))
-    else @taxed.get(:customer(draft.customer))
+  taxed = @taxed.get(:agreement(written.customer, written.id))
+    else @taxed.get(:customer(written.customer))
     else @taxed.get(:firm)
     else fail Mistake {
-      line: draft.line,
+      line: written.line,
       message: "the agreement, its customer or the firm needs a line `taxed NAME`",
     }
 
   @taxes[taxed.name].tax
-}
-
-// What a line is about. Each topic is decided by its latest line, whatever the others say.
-type Topic = plan | pausing | ending
-
-spec fn Event.decides(self, topic: Topic, day: Int) -> Bool {
-  own: Topic = match @action {
-    :start(_) | :change(_) => :plan
-    :pause | :resume => :pausing
-    :cancel => :ending
-  }
-
-  own == topic and @date.day_number() <= day
-}
-
-// Returns the position of the latest line on a topic, by this day. Of two with one date, it's the
-// lower. The lines may be in any order.
-spec fn latest(events: [Event], topic: Topic, day: Int) -> Int? {
-  claim match result {
-    none => every event in events { not event.decides(topic, day) }
-    some(at) => 0 <= at < events.size
-      and events[at].decides(topic, day)
-      and every i in 0..events.size {
-        if events[i].decides(topic, day) {
-          events[i].date < events[at].date or (events[i].date == events[at].date and i <= at)
-        }
-      }
-  }
-
-  lowest = events.last() else return none
-  above = latest(events[..events.size - 1], topic, day)
-  if not lowest.decides(topic, day) { return above }
-  if above is some(at) and events[at].date > lowest.date { above } else { events.size - 1 }
-}
-
-spec fn latest_action(events: [Event], topic: Topic, day: Int) -> Action? {
-  events[try latest(events, topic, day)].action
-}
-
-// What the lines say about a day, by the rules in README.md.
-spec fn written_status(events: [Event], day: Int) -> Status {
-  if latest_action(events, :ending, day) is not none { return :cancelled }
-  if latest_action(events, :pausing, day) is some(:pause) { return :paused }
-  match latest_action(events, :plan, day) {
-    some(:start(plan)) | some(:change(plan)) => :active(plan)
-    else => :not_started
-  }
-}
-
-// A change that's entered late may be at the bottom, so the events are taken in order of date.
-fn finish(draft: Draft, tax: Tax?) -> Agreement {
-  // Every day has the status that the lines give it, in whatever order they were written.
-  claim if succeeds {
-    every day: Int {
-      status_on(result.changes, day) == written_status(draft.events, day)
-    }
-  }
-
-  claim if succeeds {
-    result.customer == draft.customer
-      and result.id == draft.id
-      and result.schedule.frequency == draft.frequency
-      and result.tax == tax
-  }
-
-  // The agreement begins on the date of its `start`, which is its billing day unless it has
-  // another.
-  claim if succeeds {
-    start = result.changes[0].date
-    result.schedule.anchor == (draft.renewal else start)
-      and (any event in draft.events { event.action is :start(_) and event.date == start })
-      and every event in draft.events { start <= event.date }
-  }
-
-  events = draft.events.sorted_by(event => event.date)
-  first = events.first()
-    else fail Mistake { line: draft.line, message: "the agreement has no `start` line" }
-  :start(first_plan) = first.action
-    else fail Mistake { line: first.line, message: "the agreement hasn't started by {first.date}" }
-
-  var plan = copy first_plan, status = Status.active(first_plan)
-  var changes: List<Change> = [Change { date: first.date, status }]
-  for at in 1..events.size {
-    invariant changes[changes.size - 1].status == status and status is not :not_started
-    invariant if status is :active(current) { current == plan }
-    invariant every day: Int { status_on(changes, day) == written_status(events[..at], day) }
-    invariant every day: Int {
-      if events[at - 1].date.day_number() <= day {
-        status_on(changes, day) == status
-          and latest_action(events[..at], :plan, day) is some(action)
-          and (action == :start(plan) or action == :change(plan))
-      }
-    }
-
-    event = events[at]
-    proof next_line(events, at)
-    if refusal(status, event.action) is some(message) {
-      fail Mistake { line: event.line, message: "by {event.date}, {message}" }
-    }
-
-    if event.action is :change(new_plan) { plan = new_plan }
-    next: Status = match event.action {
-      :change(_) if status is :paused => :paused  // The new plan waits for `resume`.
-      :start(_) | :change(_) | :resume => :active(plan)
-      :pause => :paused
-      :cancel => :cancelled
-    }
-
-    if next != status { changes.push(Change { date: event.date, status: next }) }
-    status = next
-  }
-
-  prove every day: Int {
-    written_status(events, day) == written_status(draft.events, day)
-  } by {
-    order_is_ignored(events, draft.events, :plan, day)
-    order_is_ignored(events, draft.events, :pausing, day)
-    order_is_ignored(events, draft.events, :ending, day)
-  }
-
-  schedule = Schedule { frequency: draft.frequency, anchor: draft.renewal else first.date }
-  Agreement { customer: draft.customer, id: draft.id, schedule, changes, tax }
-}
-
-table refusal(status: Status, action: Action) -> Str? {
-  :cancelled | _         => "the agreement has been cancelled"
-  _          | :start(_) => "the agreement has already started"
-  :paused    | :pause    => "the agreement is already paused"
-  :active(_) | :resume   => "the agreement isn't paused"
-  _          | _         => none
-}
-
-// Sorting by date doesn't change which line is the latest.
-proof fn order_is_ignored(sorted: [Event], written: [Event], topic: Topic, day: Int) {
-  require sorted.sorted((a, b) => a.date < b.date)
-  require keeps_ties(sorted, written, (a, b) => a.date < b.date)
-  claim latest_action(sorted, topic, day) == latest_action(written, topic, day)
-}
-
-// In order of date, each line takes over its topic from its own day on.
-proof fn next_line(events: [Event], at: Int) {
-  require 0 <= at < events.size, every i in 0..at { events[i].date <= events[at].date }
-  claim every day: Int {
-    every topic: Topic {
-      latest_action(events[..at + 1], topic, day)
-        == if events[at].decides(topic, day) {
-          some(events[at].action)
-        } else {
-          latest_action(events[..at], topic, day)
-        }
-    }
-  }
 }

@@ -1,3 +1,5 @@
+import ./agreements { Agreement, Change }
+import ./calendar { Schedule }
 import ./helpers { date }
 
 const heading = "firm Northwind\ncurrency EUR\ncustomer acme Acme Ltd\nagreement web monthly\n"
