@@ -49,14 +49,16 @@ pub data Party { name: Text, address: List<Text> = [] }
 // The calendar days from an invoice's date to its due date.
 pub type Terms = Int where 0 <= it <= 365
 
+// The heading that a line of the file is under.
+pub type Section = top | firm | customer(Text) | agreement(customer: Text, id: Text) | tax(Text)
+
 // The whole file of agreements. `customers` is keyed by id, and has every agreement's customer.
-// `customer_terms` has just the customers with terms of their own.
+// `terms` has the firm and each customer that has terms of its own.
 pub data Book {
   firm: Party,
   currency: Text,
   customers: Map<Text, Party>,
   agreements: List<Agreement>,
-  firm_terms: Terms?,
-  customer_terms: Map<Text, Terms>,
+  terms: Map<Section, Terms>,
   payment_details: List<Text>,
 }

@@ -3,7 +3,7 @@
 import time { Date }
 import unicode
 import ./agreements {
-  Book, Money, Party, Percent, Plan, Price, RateChange, Tax, Terms, Thousandths, max_price,
+  Book, Money, Party, Percent, Plan, Price, RateChange, Section, Tax, Terms, Thousandths, max_price,
 }
 import ./calendar { Frequency, InputDate }
 import ./problem { Mistake }
@@ -14,9 +14,7 @@ data WrittenTax { line: Int, tax: Tax }
 // A `taxed` line. Its tax may be defined further down, so the name is looked up at the end.
 data Taxed { line: Int, name: Text }
 
-// The heading that a line is under. Indentation means nothing.
-type Section = top | firm | customer(Text) | agreement(customer: Text, id: Text) | tax(Text)
-
+// `section` is the latest heading, since indentation means nothing.
 type Parser {
   line: Int = 0,
   section: Section = :top,
@@ -27,8 +25,7 @@ type Parser {
   agreements: List<WrittenAgreement> = [],
   taxes: Map<Text, WrittenTax> = Map(),
   taxed: Map<Section, Taxed> = Map(),
-  firm_terms: Terms? = none,
-  customer_terms: Map<Text, Terms> = Map(),
+  terms: Map<Section, Terms> = Map(),
   payment_details: List<Text> = [],
 }
 
@@ -49,8 +46,7 @@ pub fn parse(text: Str) -> Book {
     currency,
     customers: parser.customers,
     agreements: built,
-    firm_terms: parser.firm_terms,
-    customer_terms: parser.customer_terms,
+    terms: parser.terms,
     payment_details: parser.payment_details,
   }
 }
@@ -132,26 +128,19 @@ fn Parser.read_address(edit self, words: [Str]) {
 fn Parser.read_terms(edit self, words: [Str]) {
   // Nothing that an amount comes from is changed, and nor is the heading that later lines are
   // under.
-  claim identical(self, Parser {
-    ..old self,
-    firm_terms: @firm_terms,
-    customer_terms: @customer_terms,
-  })
+  claim identical(self, Parser { ..old self, terms: @terms })
 
   [word] = words else fail @mistake("expected `terms DAYS`, such as `terms 30`")
   days = read_days(word) else fail @mistake("{word} isn't a number of days from 0 to 365")
-  match @section {
-    :firm => {
-      if @firm_terms is not none { fail @mistake("the firm already has terms") }
-      @firm_terms = days
-    }
-    :customer(id) => {
-      if @customer_terms.has(id) { fail @mistake("{id} already has terms") }
-      @customer_terms[id] = days
-    }
+  owner: Text = match @section {
+    :firm => "the firm"
+    :customer(id) => id
     :top | :agreement(_, _) | :tax(_) =>
       fail @mistake("`terms` goes right under the firm or a customer")
   }
+
+  if @terms.has(@section) { fail @mistake("{owner} already has terms") }
+  @terms[@section] = days
 }
 
 fn Parser.read_pay(edit self, words: [Str]) {

@@ -314,15 +314,15 @@ const payment_sample = """
 
 test "the firm and each customer may have terms" {
   book = parse(payment_sample)
-  expect book.firm_terms == 30 and book.customer_terms.keys() == ["b"]
-  expect book.customer_terms["b"] == 0
-  expect parse(sample).firm_terms is none
+  expect book.terms.keys() == [:firm, :customer("b")]
+  expect book.terms[:firm] == 30 and book.terms[:customer("b")] == 0
+  expect parse(sample).terms.is_empty()
 }
 
 test "terms are any number of days up to 365, even with leading zeros or after the currency" {
   zeros = each("", "0", "0".repeat(30))
   for days in 0..=365 {
-    expect parse("firm N\ncurrency EUR\nterms {zeros}{days}").firm_terms == days
+    expect parse("firm N\ncurrency EUR\nterms {zeros}{days}").terms[:firm] == days
   }
 }
 

@@ -77,12 +77,13 @@ pub spec fn has_right_payment(document: Document, book: Book) -> Bool {
     return document.due_date is none and document.payment_details is none
   }
 
-  own_terms = book.customer_terms.get(document.customer)
+  own_terms = book.terms.get(:customer(document.customer))
+  firm_terms = book.terms.get(:firm)
   is_due_on_time = match document.due_date {
-    none => own_terms is none and book.firm_terms is none
+    none => own_terms is none and firm_terms is none
     some(due) => {
       days = due.day_number() - document.date.day_number()
-      own_terms == days or (own_terms is none and book.firm_terms == days)
+      own_terms == days or (own_terms is none and firm_terms == days)
     }
   }
 
@@ -365,7 +366,7 @@ fn kind_for(difference: Difference) -> Kind {
 fn due_date(customer: Str, book: Book, today: InputDate) -> Date? {
   claim never panics
 
-  terms = try (book.customer_terms.get(customer) else book.firm_terms)
+  terms = try (book.terms.get(:customer(customer)) else book.terms.get(:firm))
   today.plus_days(terms) else panic("a year after any InputDate is still in the calendar")
 }
 
