@@ -4,25 +4,8 @@ import ./agreements { Agreement, Book, Party, Price }
 import ./calendar { InputDate }
 import ./explain { Reasons }
 import ./history { Amount, Document, History, Kind, Line, LineTax }
-import ./pricing { Account, Charge, Subject }
+import ./pricing { Account, Charge, Scope, Subject, charged }
 import ./taxes { Amounts, Part }
-
-// The claims below hold for each customer as a whole, for each single period, and for each period
-// under each rate. They hold for the amounts before tax, and for the tax.
-pub type Scope = customer(Text, Part) | subject(Subject, Part) | account(Account, Part)
-
-pub spec fn Scope.counts(self, account: Account, amounts: Amounts) -> Int {
-  match self {
-    :customer(id, part) if account.subject.customer == id => amounts.cents(part)
-    :subject(only, part) if account.subject == only => amounts.cents(part)
-    :account(only, part) if account == only => amounts.cents(part)
-    else => 0
-  }
-}
-
-pub spec fn charged(charges: [Charge], scope: Scope) -> Int {
-  charges.sum(charge => scope.counts(charge.account(), charge.amounts()))
-}
 
 pub spec fn billed_by(document: Document, lines: [Line], scope: Scope) -> Int {
   lines.sum(line => {
@@ -40,7 +23,8 @@ pub spec fn is_settled(charges: [Charge], documents: [Document]) -> Bool {
   every scope: Scope { billed(documents, scope) == charged(charges, scope) }
 }
 
-spec fn is_each_period_settled(charges: [Charge], documents: [Document]) -> Bool {
+// A run only looks at the accounts, since each wider scope is a sum of those.
+spec fn is_each_account_settled(charges: [Charge], documents: [Document]) -> Bool {
   every account: Account {
     every part: Part {
       billed(documents, :account(account, part)) == charged(charges, :account(account, part))
@@ -51,15 +35,11 @@ spec fn is_each_period_settled(charges: [Charge], documents: [Document]) -> Bool
 // Each due period has been billed just what the agreements say, and any other period nothing. So
 // has its tax, and nothing stays billed under any other tax or rate.
 pub spec fn is_up_to_date(documents: [Document], agreements: [Agreement], today: Date) -> Bool {
-  (every subject: Subject {
-    billed(documents, :subject(subject, :cost)) == pricing.cost_due(subject, agreements, today)
-  })
-    and every account: Account {
-      every part: Part {
-        billed(documents, :account(account, part))
-          == pricing.amount_due(account, part, agreements, today)
-      }
+  every scope: Scope {
+    if scope.only_subject() is some(subject) {
+      billed(documents, scope) == pricing.amount_due(agreements, subject, scope, today)
     }
+  }
 }
 
 // It has the run's date and the firm's currency, and goes from the firm to the customer it bills.
@@ -107,16 +87,6 @@ pub fn catch_up(edit history: History, book: Book, today: InputDate) {
   }
 
   charges = pricing.charges_through(book.agreements, today)
-  prove every subject: Subject {
-    charged(charges, :subject(subject, :cost)) == pricing.charged_for(subject, charges)
-  }
-
-  prove every account: Account {
-    every part: Part {
-      charged(charges, :account(account, part)) == pricing.charged_to(account, part, charges)
-    }
-  }
-
   settle(edit history, charges, book, today)
 }
 
@@ -147,7 +117,7 @@ fn settle(edit history: History, charges: [Charge], book: Book, today: InputDate
   claim if succeeds { is_settled(charges, history.documents) }
 
   // With the claim above, this says that a rerun issues nothing.
-  claim if is_each_period_settled(charges, old history.documents) {
+  claim if is_each_account_settled(charges, old history.documents) {
     succeeds and history.documents == old history.documents
   }
 
@@ -274,7 +244,7 @@ fn find_differences(charges: [Charge], documents: [Document]) -> List<Difference
     owed(result, scope) == charged(charges, scope) - billed(documents, scope)
   }
 
-  claim if is_each_period_settled(charges, documents) { result.is_empty() }
+  claim if is_each_account_settled(charges, documents) { result.is_empty() }
   claim fits_lines(result)
 
   balances = find_balances(charges, documents)

@@ -157,41 +157,58 @@ pub spec fn is_due_under(subject: Subject, agreement: Agreement, today: Date) ->
     and is_due(agreement, subject.period, today)
 }
 
-// What one agreement says should have been charged for a period, in cents.
-pub spec fn cost_under(subject: Subject, agreement: Agreement, today: Date) -> Int {
-  if not is_due_under(subject, agreement, today) { return 0 }
-  cost_of(agreement.changes, subject.period)
-}
+// What a sum of money covers: a customer as a whole, one period, or one period under one rate. It
+// adds up either the amounts before tax, or the tax.
+pub type Scope = customer(Text, Part) | subject(Subject, Part) | account(Account, Part)
 
-pub spec fn cost_due(subject: Subject, agreements: [Agreement], today: Date) -> Int {
-  agreements.sum(agreement => cost_under(subject, agreement, today))
-}
-
-pub spec fn charged_for(subject: Subject, charges: [Charge]) -> Int {
-  charges.sum(charge => if charge.subject == subject { charge.amount.units } else { 0 })
-}
-
-// A period has its cost and its tax under its own rate, and nothing under any other.
-pub spec fn amount_of(account: Account, part: Part, agreement: Agreement) -> Int {
-  if account.rate != rate_of(agreement, account.subject.period) { return 0 }
-  cost = cost_of(agreement.changes, account.subject.period)
-  match part {
-    :cost => cost
-    :tax => taxes.tax_on(cost, account.rate)
+// Returns the scope's period, if it has just one.
+pub spec fn Scope.only_subject(self) -> Subject? {
+  match self {
+    :customer(_, _) => none
+    :subject(subject, _) => subject
+    :account(account, _) => account.subject
   }
 }
 
-pub spec fn amount_under(account: Account, part: Part, agreement: Agreement, today: Date) -> Int {
-  if not is_due_under(account.subject, agreement, today) { return 0 }
-  amount_of(account, part, agreement)
+pub spec fn Scope.counts(self, account: Account, amounts: Amounts) -> Int {
+  match self {
+    :customer(id, part) if account.subject.customer == id => amounts.cents(part)
+    :subject(only, part) if account.subject == only => amounts.cents(part)
+    :account(only, part) if account == only => amounts.cents(part)
+    else => 0
+  }
 }
 
-pub spec fn amount_due(account: Account, part: Part, agreements: [Agreement], today: Date) -> Int {
-  agreements.sum(agreement => amount_under(account, part, agreement, today))
+pub spec fn charged(charges: [Charge], scope: Scope) -> Int {
+  charges.sum(charge => scope.counts(charge.account(), charge.amounts()))
 }
 
-pub spec fn charged_to(account: Account, part: Part, charges: [Charge]) -> Int {
-  charges.sum(charge => if charge.account() == account { charge.amounts().cents(part) } else { 0 })
+// What a period comes to in a scope of its own, in cents. It has its cost and its tax under its own
+// rate, and nothing under any other. This doesn't use `Scope.counts`, so as not to share its slips.
+spec fn amount_of(agreement: Agreement, period: Period, scope: Scope) -> Int {
+  (cost, rate) = (cost_of(agreement.changes, period), rate_of(agreement, period))
+  match scope {
+    :account(account, _) if account.rate != rate => 0
+    :customer(_, part) | :subject(_, part) | :account(_, part) => match part {
+      :cost => cost
+      :tax => taxes.tax_on(cost, rate)
+    }
+  }
+}
+
+spec fn amount_under(agreement: Agreement, subject: Subject, scope: Scope, today: Date) -> Int {
+  if not is_due_under(subject, agreement, today) { return 0 }
+  amount_of(agreement, subject.period, scope)
+}
+
+// What the agreements say should have been charged for a period, in a scope of its own.
+pub spec fn amount_due(
+  agreements: [Agreement],
+  subject: Subject,
+  scope: Scope,
+  today: Date,
+) -> Int {
+  agreements.sum(agreement => amount_under(agreement, subject, scope, today))
 }
 
 // Lists a charge for every period that has come due, even if it's free.
@@ -202,13 +219,9 @@ pub fn charges_through(agreements: [Agreement], today: InputDate) -> List<Charge
       == agreements.count(agreement => is_due_under(subject, agreement, today))
   }
 
-  claim every subject: Subject {
-    charged_for(subject, result) == cost_due(subject, agreements, today)
-  }
-
-  claim every account: Account {
-    every part: Part {
-      charged_to(account, part, result) == amount_due(account, part, agreements, today)
+  claim every scope: Scope {
+    if scope.only_subject() is some(subject) {
+      charged(result, scope) == amount_due(agreements, subject, scope, today)
     }
   }
 
@@ -224,13 +237,9 @@ fn charges_under(agreement: Agreement, today: InputDate) -> List<Charge> {
       == if is_due_under(subject, agreement, today) { 1 } else { 0 }
   }
 
-  claim every subject: Subject {
-    charged_for(subject, result) == cost_under(subject, agreement, today)
-  }
-
-  claim every account: Account {
-    every part: Part {
-      charged_to(account, part, result) == amount_under(account, part, agreement, today)
+  claim every scope: Scope {
+    if scope.only_subject() is some(subject) {
+      charged(result, scope) == amount_under(agreement, subject, scope, today)
     }
   }
 
@@ -252,22 +261,16 @@ fn charges_under(agreement: Agreement, today: InputDate) -> List<Charge> {
     charges.push(charge_for(agreement, period))
   }
 
-  prove every subject: Subject {
-    charged_for(subject, charges)
-      == charges.count(charge => charge.subject == subject)
-        * cost_of(agreement.changes, subject.period)
-  } by {
-    sum_of_equal_charges(subject, charges, cost_of(agreement.changes, subject.period))
-  }
-
-  prove every account: Account {
-    every part: Part {
-      charged_to(account, part, charges)
-        == charges.count(charge => charge.subject == account.subject)
-          * amount_of(account, part, agreement)
+  prove every scope: Scope {
+    if scope.only_subject() is some(subject) {
+      charged(charges, scope)
+        == charges.count(charge => charge.subject == subject)
+          * amount_of(agreement, subject.period, scope)
     }
   } by {
-    sum_of_equal_amounts(account, part, charges, amount_of(account, part, agreement))
+    if scope.only_subject() is some(subject) {
+      sum_of_equal_charges(charges, subject, scope, amount_of(agreement, subject.period, scope))
+    }
   }
 
   charges
@@ -281,27 +284,16 @@ fn due_periods(agreement: Agreement, today: InputDate) -> List<Period> {
   agreement.schedule.periods(agreement.changes[0].date, today)
 }
 
-proof fn sum_of_equal_charges(subject: Subject, charges: [Charge], cost: Int) {
-  require every charge in charges { charge.subject != subject or charge.amount.units == cost }
-  claim charged_for(subject, charges) == charges.count(charge => charge.subject == subject) * cost
-
-  if not charges.is_empty() {
-    sum_of_equal_charges(subject, charges[..charges.size - 1], cost)
-  }
-}
-
-proof fn sum_of_equal_amounts(account: Account, part: Part, charges: [Charge], cents: Int) {
+proof fn sum_of_equal_charges(charges: [Charge], subject: Subject, scope: Scope, cents: Int) {
   require every charge in charges {
-    if charge.subject == account.subject {
-      cents == if charge.rate == account.rate { charge.amounts().cents(part) } else { 0 }
-    }
+    scope.counts(charge.account(), charge.amounts())
+      == if charge.subject == subject { cents } else { 0 }
   }
 
-  claim charged_to(account, part, charges)
-    == charges.count(charge => charge.subject == account.subject) * cents
+  claim charged(charges, scope) == charges.count(charge => charge.subject == subject) * cents
 
   if not charges.is_empty() {
-    sum_of_equal_amounts(account, part, charges[..charges.size - 1], cents)
+    sum_of_equal_charges(charges[..charges.size - 1], subject, scope, cents)
   }
 }
 
