@@ -203,28 +203,9 @@ fn local_date() -> InputDate {
 }
 
 // The history as it would be after a run. Its first `issued_before` documents are the saved ones.
-data Outcome {
-  history: History,
-  issued_before: Size,
-  removed_agreements: List<Text>,
-  old_periods: Map<(Text, Text), Date>,
-}
+data Outcome { history: History, issued_before: Size, doubts: safeguards.Doubts }
 
 fn Outcome.new_documents(self) -> [Document] { @history.documents[@issued_before..] }
-
-// Says all that would stop a run with these options, or returns none if it may go ahead.
-fn Outcome.warning(self, options: IssueOptions) -> Text? {
-  var warnings = List<Text>()
-  if not @removed_agreements.is_empty() and not options.credit_removed {
-    warnings.push(safeguards.removal_warning(@removed_agreements))
-  }
-
-  if not @old_periods.is_empty() and not options.allow_old {
-    warnings.push(safeguards.age_warning(@old_periods))
-  }
-
-  if warnings.is_empty() { none } else { warnings.join(" Also, ") }
-}
 
 // A preview and a real run both decide here, so they can't differ, whatever the run's options.
 fn work_out(today: InputDate) -> Outcome {
@@ -235,10 +216,8 @@ fn work_out(today: InputDate) -> Outcome {
   safeguards.check_follows(history, book, today)
   issued_before = history.documents.size
   billing.catch_up(edit history, book, today)
-  drafts = history.documents[issued_before..]
-  removed_agreements = safeguards.removed_agreements(drafts, book)
-  old_periods = safeguards.old_periods(drafts, book, today)
-  Outcome { history, issued_before, removed_agreements, old_periods }
+  doubts = safeguards.find_doubts(history.documents[issued_before..], book, today)
+  Outcome { history, issued_before, doubts }
 }
 
 fn preview(today: InputDate) {
@@ -246,7 +225,7 @@ fn preview(today: InputDate) {
 
   outcome = work_out(today)
   io.write_stdout(render.preview(outcome.new_documents(), today))
-  if outcome.warning(IssueOptions { credit_removed: false, allow_old: false }) is some(warning) {
+  if outcome.doubts.warning(credit_removed: false, allow_old: false) is some(warning) {
     io.print_error("invoices: {warning}")
   }
 }
@@ -265,7 +244,9 @@ fn issue(today: InputDate, options: IssueOptions) {
   safeguards.check_not_future(today, local_date())
   turn = folder.lock()
   outcome = work_out(today)
-  if outcome.warning(options) is some(message) { fail Problem { message } }
+  if outcome.doubts.warning(options.credit_removed, options.allow_old) is some(message) {
+    fail Problem { message }
+  }
 
   if not outcome.new_documents().is_empty() { folder.save_history(outcome.history, turn) }
   report_and_write_files(outcome, turn) catch e {

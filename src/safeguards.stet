@@ -48,40 +48,6 @@ pub spec fn is_all_agreed(documents: [Document], book: Book) -> Bool {
   }
 }
 
-fn agreement_keys(book: Book) -> Set<(Text, Text)> {
-  Set.of(book.agreements.map(each => (copy each.customer, copy each.id)))
-}
-
-// Returns "CUSTOMER/AGREEMENT" for each agreement that's on a draft but no longer in the file.
-pub fn removed_agreements(drafts: [Document], book: Book) -> List<Text> {
-  claim result.is_empty() == is_all_agreed(drafts, book)
-
-  current = agreement_keys(book)
-
-  var removed = Set<Text>()
-  for at, draft in drafts {
-    invariant removed.is_empty() == is_all_agreed(drafts[..at], book)
-
-    for done, line in draft.lines {
-      invariant removed.is_empty()
-        == (is_all_agreed(drafts[..at], book) and every earlier in draft.lines[..done] {
-          is_agreed(draft.customer, earlier.agreement, book)
-        })
-
-      if not current.has((draft.customer, line.agreement)) {
-        removed.add("{draft.customer}/{line.agreement}")
-      }
-    }
-  }
-
-  removed.keys()
-}
-
-pub fn removal_warning(removed: [Text]) -> Text {
-  "agreements.txt no longer has {removed.join(", ")}. To end an agreement, put it back with a "
-    + "`cancel` line. To credit all that it was ever billed, use `issue --credit-removed`."
-}
-
 // The period's last day is more than 180 days ago. A removed agreement has its own safeguard.
 spec fn needs_allow_old(customer: Str, line: Line, book: Book, today: Date) -> Bool {
   last_day = line.period.until.day_number() - 1
@@ -94,37 +60,70 @@ pub spec fn is_all_recent(documents: [Document], book: Book, today: Date) -> Boo
   }
 }
 
-// For each agreement that's in the file and has an old line on a draft, returns the first day of
-// the earliest such period. The keys are the customer's id and the agreement's.
-pub fn old_periods(drafts: [Document], book: Book, today: Date) -> Map<(Text, Text), Date> {
-  claim result.is_empty() == is_all_recent(drafts, book, today)
+// A customer's id, and the id of one of their agreements.
+type AgreementKey = (Text, Text)
 
-  current = agreement_keys(book)
+// The agreements that a run would only bill on request. `removed` has those that are no longer in
+// the file. `old_since` has any other with an old line, and the first day of its earliest one.
+pub type Doubts {
+  pub readonly removed: Set<AgreementKey>,
+  pub readonly old_since: Map<AgreementKey, Date>,
+}
 
-  var earliest = Map<(Text, Text), Date>()
+pub fn find_doubts(drafts: [Document], book: Book, today: Date) -> Doubts {
+  claim result.removed.is_empty() == is_all_agreed(drafts, book)
+  claim result.old_since.is_empty() == is_all_recent(drafts, book, today)
+
+  current = Set.of(book.agreements.map(each => (copy each.customer, copy each.id)))
+  var removed = Set<AgreementKey>(), old_since = Map<AgreementKey, Date>()
   for at, draft in drafts {
-    invariant earliest.is_empty() == is_all_recent(drafts[..at], book, today)
+    invariant removed.is_empty() == is_all_agreed(drafts[..at], book)
+    invariant old_since.is_empty() == is_all_recent(drafts[..at], book, today)
 
     for done, line in draft.lines {
-      invariant earliest.is_empty()
+      invariant removed.is_empty()
+        == (is_all_agreed(drafts[..at], book) and every earlier in draft.lines[..done] {
+          is_agreed(draft.customer, earlier.agreement, book)
+        })
+
+      invariant old_since.is_empty()
         == (is_all_recent(drafts[..at], book, today) and every earlier in draft.lines[..done] {
           not needs_allow_old(draft.customer, earlier, book, today)
         })
 
+      key: AgreementKey = (draft.customer, line.agreement)
       age = time.days_between(line.period.until, today) + 1  // `until` is the day after its last.
-      if age > max_age_in_days and current.has((draft.customer, line.agreement)) {
-        edit first = earliest.get_or_insert((draft.customer, line.agreement), line.period.from)
+      if not current.has(key) {
+        removed.add(key)
+      } else if age > max_age_in_days {
+        edit first = old_since.get_or_insert(key, line.period.from)
         first = min(first, line.period.from)
       }
     }
   }
 
-  earliest
+  Doubts { removed, old_since }
 }
 
-pub fn age_warning(earliest: Map<(Text, Text), Date>) -> Text {
-  names = earliest.map(((customer, id), first) => "{customer}/{id} from {first}")
+// Says all that would stop a run with these options, or returns none if it may go ahead.
+pub fn Doubts.warning(self, credit_removed: Bool, allow_old: Bool) -> Text? {
+  var warnings = List<Text>()
+  if not @removed.is_empty() and not credit_removed { warnings.push(@removal_warning()) }
+  if not @old_since.is_empty() and not allow_old { warnings.push(@age_warning()) }
+  if warnings.is_empty() { none } else { warnings.join(" Also, ") }
+}
+
+fn Doubts.removal_warning(self) -> Text {
+  names = Set.of(@removed.map(key => name_of(key))).keys()  // Ids with a slash can spell one name.
+  "agreements.txt no longer has {names.join(", ")}. To end an agreement, put it back with a "
+    + "`cancel` line. To credit all that it was ever billed, use `issue --credit-removed`."
+}
+
+fn Doubts.age_warning(self) -> Text {
+  names = @old_since.map((key, first) => "{name_of(key)} from {first}")
   "this run would invoice or credit periods that ended more than {max_age_in_days} days before "
     + "its date: {names.join(", ")}. Check the agreements, and if they're right, use "
     + "`issue --allow-old`."
 }
+
+fn name_of(key: AgreementKey) -> Text { "{key.0}/{key.1}" }
