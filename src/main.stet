@@ -1,4 +1,5 @@
-// The command line. It works on the files in the current folder.
+// The command line. It works on the files in the current folder. The claims about the whole program
+// are at the bottom, since they have to be in this file.
 import cli
 import io
 import system
@@ -38,132 +39,6 @@ data TaxOptions {
 
 Options is cli.Cli { today as "--today DATE", command as "COMMAND" }
 TaxOptions is cli.Cli { from as "--from DATE", to as "--to DATE" }
-
-// A history is only saved if it has all that was issued before, and adds up to the charges.
-claim before folder.save_history(now, _) {
-  last folder.load_history returned was and was.documents.is_prefix_of(now.documents)
-}
-
-claim before folder.save_history(now, _) {
-  last pricing.charges_through returned charges and billing.is_settled(charges, now.documents)
-}
-
-// It's then right for the agreements that were read and the run's date, and it wasn't before.
-claim before folder.save_history(now, _) {
-  last folder.load_agreements returned book
-    and last folder.load_history returned was
-    and last work_out(today) returned _
-    and billing.is_up_to_date(now.documents, book.agreements, today)
-    and not billing.is_up_to_date(was.documents, book.agreements, today)
-}
-
-claim before folder.save_history(now, _) {
-  last folder.load_agreements returned book
-    and last folder.load_history returned was
-    and last work_out(today) returned _
-    and every at in was.documents.size..now.documents.size {
-      billing.has_right_heading(now.documents[at], book, today)
-        and billing.has_right_payment(now.documents[at], book)
-    }
-}
-
-// The harm to rule out: a demand to pay a credit note, or an invoice that's overdue as it's issued
-// or needn't be paid within a year.
-claim before folder.save_history(now, _) {
-  last folder.load_history returned was and every at in was.documents.size..now.documents.size {
-    document = now.documents[at]
-    if document.due_date is some(due) {
-      document.kind is :invoice and 0 <= time.days_between(document.date, due) <= 365
-    }
-  }
-}
-
-// The run's date is the one on the command line, or else the machine's.
-claim before work_out(today) {
-  last cli.read<Options>(_, _, _, _, _) returned options
-    and (options.today == today or (options.today is none and local_date returned today))
-}
-
-// Nothing is issued for a date that hasn't come, or that's before the latest document's.
-claim before folder.save_history(_, _) {
-  last work_out(today) returned _
-    and last local_date returned real_date
-    and last folder.load_history returned was
-    and today <= real_date
-    and if was.documents.last() is some(latest) { latest.date <= today }
-}
-
-// An agreement that's missing from the file is only credited on request.
-claim before folder.save_history(now, _) {
-  last cli.read<Options>(_, _, _, _, _) returned options
-    and last folder.load_agreements returned book
-    and last folder.load_history returned was
-    and options.command is :issue(given)
-    and (given.credit_removed
-      or safeguards.is_all_agreed(now.documents[was.documents.size..], book))
-}
-
-// An old line for an agreement that's in the file is only issued on request.
-claim before folder.save_history(now, _) {
-  last cli.read<Options>(_, _, _, _, _) returned options
-    and last folder.load_agreements returned book
-    and last folder.load_history returned was
-    and last work_out(today) returned _
-    and options.command is :issue(given)
-    and (given.allow_old
-      or safeguards.is_all_recent(now.documents[was.documents.size..], book, today))
-}
-
-// The harm to rule out: a document, issued with neither option, that reaches far back from its
-// date.
-claim before folder.save_history(now, _) {
-  last cli.read<Options>(_, _, _, _, _) returned options
-    and last folder.load_history returned was
-    and options.command is :issue(given)
-    and (given.allow_old
-      or given.credit_removed
-      or every document in now.documents[was.documents.size..] {
-        every line in document.lines { time.days_between(line.period.until, document.date) < 180 }
-      })
-}
-
-// What's saved is just what was worked out, which is done without the options.
-claim before folder.save_history(now, _) {
-  last work_out(_) returned outcome and now.documents == outcome.history.documents
-}
-
-// A document only gets a file once it's in the saved history.
-claim before folder.write_missing_documents(filed, _) {
-  (last folder.save_history(saved, _) returned _ and saved.documents == filed.documents)
-    or (folder.save_history never called
-      and last folder.load_history returned was
-      and was.documents == filed.documents)
-}
-
-claim never uses files except [
-  files.read,
-  folder.lock,
-  folder.save_history,
-  folder.write_missing_documents,
-]
-
-spec fn was_asked_to_issue() -> Bool {
-  last cli.read<Options>(_, _, _, _, _) returned options and options.command is :issue(_)
-}
-
-// Those three are the only ways to write, and only the command `issue` leads to them.
-claim before folder.lock { was_asked_to_issue() }
-claim before folder.save_history(_, _) { was_asked_to_issue() }
-claim before folder.write_missing_documents(_, _) { was_asked_to_issue() }
-
-// A return is only made from all the documents of a history that was read from its file.
-claim before render.tax_return(documents, _, _) {
-  last history_file.decode returned saved and saved.documents == documents
-}
-
-spec fn was_asked_for_return() -> Bool {
-  last cli.read<Options>(_, _, _, _, _) returned options and options.command is :tax(_)
-}
 
 fn main() -> u8 {
   // So what `issue` claims of its success holds whenever that command exits with 0.
@@ -271,4 +146,141 @@ fn print_tax_return(from: Date, to: Date) {
   claim folder.load_agreements never called
 
   io.write_stdout(render.tax_return(folder.load_saved_history().documents, from, to))
+}
+
+// ---- What a saved history holds ----
+
+// A history is only saved if it has all that was issued before, and adds up to the charges.
+claim before folder.save_history(now, _) {
+  last folder.load_history returned was and was.documents.is_prefix_of(now.documents)
+}
+
+claim before folder.save_history(now, _) {
+  last pricing.charges_through returned charges and billing.is_settled(charges, now.documents)
+}
+
+// It's then right for the agreements that were read and the run's date, and it wasn't before.
+claim before folder.save_history(now, _) {
+  last folder.load_agreements returned book
+    and last folder.load_history returned was
+    and last work_out(today) returned _
+    and billing.is_up_to_date(now.documents, book.agreements, today)
+    and not billing.is_up_to_date(was.documents, book.agreements, today)
+}
+
+// Each new document has the right heading, due date and payment details.
+claim before folder.save_history(now, _) {
+  last folder.load_agreements returned book
+    and last folder.load_history returned was
+    and last work_out(today) returned _
+    and every at in was.documents.size..now.documents.size {
+      billing.has_right_heading(now.documents[at], book, today)
+        and billing.has_right_payment(now.documents[at], book)
+    }
+}
+
+// The harm to rule out: a demand to pay a credit note, or an invoice that's overdue as it's issued
+// or needn't be paid within a year.
+claim before folder.save_history(now, _) {
+  last folder.load_history returned was and every at in was.documents.size..now.documents.size {
+    document = now.documents[at]
+    if document.due_date is some(due) {
+      document.kind is :invoice and 0 <= time.days_between(document.date, due) <= 365
+    }
+  }
+}
+
+// ---- The run's date ----
+
+// The run's date is the one on the command line, or else the machine's.
+claim before work_out(today) {
+  last cli.read<Options>(_, _, _, _, _) returned options
+    and (options.today == today or (options.today is none and local_date returned today))
+}
+
+// Nothing is issued for a date that hasn't come, or that's before the latest document's.
+claim before folder.save_history(_, _) {
+  last work_out(today) returned _
+    and last local_date returned real_date
+    and last folder.load_history returned was
+    and today <= real_date
+    and if was.documents.last() is some(latest) { latest.date <= today }
+}
+
+// ---- What needs an option ----
+
+// An agreement that's missing from the file is only credited on request.
+claim before folder.save_history(now, _) {
+  last cli.read<Options>(_, _, _, _, _) returned options
+    and last folder.load_agreements returned book
+    and last folder.load_history returned was
+    and options.command is :issue(given)
+    and (given.credit_removed
+      or safeguards.is_all_agreed(now.documents[was.documents.size..], book))
+}
+
+// An old line for an agreement that's in the file is only issued on request.
+claim before folder.save_history(now, _) {
+  last cli.read<Options>(_, _, _, _, _) returned options
+    and last folder.load_agreements returned book
+    and last folder.load_history returned was
+    and last work_out(today) returned _
+    and options.command is :issue(given)
+    and (given.allow_old
+      or safeguards.is_all_recent(now.documents[was.documents.size..], book, today))
+}
+
+// The harm to rule out: a document, issued with neither option, that reaches far back from its
+// date.
+claim before folder.save_history(now, _) {
+  last cli.read<Options>(_, _, _, _, _) returned options
+    and last folder.load_history returned was
+    and options.command is :issue(given)
+    and (given.allow_old
+      or given.credit_removed
+      or every document in now.documents[was.documents.size..] {
+        every line in document.lines { time.days_between(line.period.until, document.date) < 180 }
+      })
+}
+
+// What's saved is just what was worked out, which is done without the options.
+claim before folder.save_history(now, _) {
+  last work_out(_) returned outcome and now.documents == outcome.history.documents
+}
+
+// ---- What may write, and when ----
+
+claim never uses files except [
+  files.read,
+  folder.lock,
+  folder.save_history,
+  folder.write_missing_documents,
+]
+
+spec fn was_asked_to_issue() -> Bool {
+  last cli.read<Options>(_, _, _, _, _) returned options and options.command is :issue(_)
+}
+
+// Those three are the only ways to write, and only the command `issue` leads to them.
+claim before folder.lock { was_asked_to_issue() }
+claim before folder.save_history(_, _) { was_asked_to_issue() }
+claim before folder.write_missing_documents(_, _) { was_asked_to_issue() }
+
+// A document only gets a file once it's in the saved history.
+claim before folder.write_missing_documents(filed, _) {
+  (last folder.save_history(saved, _) returned _ and saved.documents == filed.documents)
+    or (folder.save_history never called
+      and last folder.load_history returned was
+      and was.documents == filed.documents)
+}
+
+// ---- The return ----
+
+// A return is only made from all the documents of a history that was read from its file.
+claim before render.tax_return(documents, _, _) {
+  last history_file.decode returned saved and saved.documents == documents
+}
+
+spec fn was_asked_for_return() -> Bool {
+  last cli.read<Options>(_, _, _, _, _) returned options and options.command is :tax(_)
 }
