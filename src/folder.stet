@@ -32,20 +32,17 @@ pub fn lock() -> Turn {
   Turn { issued, lock: held, history: file_changes.snapshot("history.json") }
 }
 
-// For a run, which may be the first.
-pub fn load_history() -> History {
-  // A run saves the history before it writes files, so in this order a preview needs no lock.
-  names = names_in_issued()
-  history = read_history() else History.new()
-  check_matches_issued(history, names)
-  history
-}
+// What to do if there's no history. A run may be the first, but a return would look like a nil one.
+pub type IfMissing = start_empty | refuse_return
 
-// For a return, which would look like a nil one if it took a missing history to be empty.
-pub fn load_saved_history() -> History {
+pub fn load_history(if_missing: IfMissing) -> History {
+  // A run saves the history before it writes files, so in this order a reader needs no lock.
   names = names_in_issued()
-  history = read_history() else fail Problem {
-    message: "there's no history.json here, so there's no record to make a return from",
+  history = read_history() else match if_missing {
+    :start_empty => History.new()
+    :refuse_return => fail Problem {
+      message: "there's no history.json here, so there's no record to make a return from",
+    }
   }
 
   check_matches_issued(history, names)

@@ -87,7 +87,7 @@ fn work_out(today: InputDate) -> Outcome {
   claim never uses Env
 
   book = folder.load_agreements()
-  var history = folder.load_history()
+  var history = folder.load_history(if_missing: :start_empty)
   safeguards.check_follows(history, book, today)
   issued_before = history.documents.size
   billing.catch_up(edit history, book, today)
@@ -145,7 +145,8 @@ fn print_tax_return(from: Date, to: Date) {
   claim never uses files except [files.read]
   claim folder.load_agreements never called
 
-  io.write_stdout(render.tax_return(folder.load_saved_history().documents, from, to))
+  history = folder.load_history(if_missing: :refuse_return)
+  io.write_stdout(render.tax_return(history.documents, from, to))
 }
 
 // ---- What a saved history holds ----
