@@ -18,9 +18,12 @@ pub fn days(period: Period) -> Text {
   if last == period.from { "{last}" } else { "{period.from} to {last}" }
 }
 
-// What there is to say about a period. It has two lines if its tax has changed, and otherwise one.
+// The lines that a run gives a period, by their rates. Only a change of tax needs two.
+type Lines = one(TaxRate?) | retaxed(TaxRate?, TaxRate?)
+
+// What there is to say about a period.
 data Story {
-  line_rates: List<TaxRate?> = [],
+  lines: Lines,
   rate_now: TaxRate? = none,
   cost: List<Text> = ["No such period is due under the current agreements, so it costs 0.00"],
   billed: List<Text> = [],
@@ -32,7 +35,11 @@ pub type Reasons { stories: Map<Subject, Story> }
 pub fn Reasons.new(accounts: [Account], charges: [Charge], documents: [Document]) -> Reasons {
   var stories = Map<Subject, Story>()
   for account in accounts {
-    stories.get_or_insert(account.subject, Story {}).line_rates.push(account.rate)
+    if edit stories.get(account.subject) is some(story) {
+      if story.lines is :one(first) { story.lines = :retaxed(first, account.rate) }
+    } else {
+      stories[account.subject] = Story { lines: :one(account.rate) }
+    }
   }
 
   for charge in charges {
@@ -52,17 +59,22 @@ pub fn Reasons.new(accounts: [Account], charges: [Charge], documents: [Document]
   Reasons { stories }
 }
 
-// Says what the line's period costs and why, and what has been billed for it before. If its tax has
-// changed, the invoice is for the first of those, and the credit note for the second.
+// Says what the line's period costs and why, and what has been billed for it before.
 pub fn Reasons.for_line(self, account: Account) -> List<Text> {
   story = @stories[account.subject]
-  other =
-    story.line_rates.first_where(rate => rate != account.rate) else return story.cost + story.billed
-  if account.rate == story.rate_now {
-    story.cost + [describe_tax_change(other, account.rate), "So it's credited, and invoiced afresh"]
+  match story.lines {
+    :one(_) => story.cost + story.billed
+    :retaxed(first, second) =>
+      story.for_retaxed_line(account.rate, if account.rate == first { second } else { first })
+  }
+}
+
+// The line under the new rate says what the period costs, and the other what has been billed.
+fn Story.for_retaxed_line(self, rate: TaxRate?, other: TaxRate?) -> List<Text> {
+  if rate == @rate_now {
+    @cost + [describe_tax_change(other, rate), "So it's credited, and invoiced afresh"]
   } else {
-    [describe_tax_change(account.rate, other), "So all that stands billed for it is credited"]
-      + story.billed
+    [describe_tax_change(rate, other), "So all that stands billed for it is credited"] + @billed
   }
 }
 
