@@ -1,8 +1,9 @@
 # Recurring Invoice Run
 
-`invoices` bills subscriptions from a hand-edited file. Each run works out what should have been
-charged through today, compares that with what it has issued, and closes the gap with numbered
-invoices and credit notes. It can charge tax, and add that up for the return.
+`invoices` is a command for a small firm that bills subscriptions monthly, quarterly or yearly. You
+keep your agreements in a text file. Each run works out what should have been charged through today,
+compares that with what it has issued, and closes the gap with numbered invoices and credit notes.
+It can charge tax, and add that up for the return. It keeps no record of payments.
 
 Build it with `stet build -o tmp/invoices`, and put that file on your PATH.
 
@@ -34,9 +35,8 @@ invoices preview --today 2026-04-01  # shows every document, and changes nothing
 invoices issue --today 2026-04-01    # writes issued/INV-000001.txt and issued/INV-000002.txt
 ```
 
-Leave out `--today` to use the machine's local date. If Bo's Bakery turns out to have left in March,
-replace its `pause` and `resume` lines with `2026-03-17 cancel`. Then
-`invoices issue --today 2026-04-02` writes `issued/CRN-000001.txt`:
+If Bo's Bakery turns out to have left in March, replace its `pause` and `resume` lines with
+`2026-03-17 cancel`. Then `invoices issue --today 2026-04-02` writes `issued/CRN-000001.txt`:
 
 ```text
 Credit note CRN-000001                                        2026-04-02
@@ -59,28 +59,34 @@ support, 2026-04-01 to 2026-06-30                                  59.34
 Total credited                                                 EUR 74.34
 ```
 
-`history.json` is the record of what's been issued. Back it up, and don't edit it or the files in
-`issued/`, since every command stops if those disagree. If you know that it's a document's file that
-was changed, delete that file, and `issue` writes it again. The exit code is 0 if all went well, 1
-if the run was refused or failed, and 2 for a wrong command line. A run that failed may still have
-issued its documents, so run it again, and send those that either run names.
+## Everyday use
+Whenever you want to bill, bring `agreements.txt` up to date, read what `invoices preview` shows,
+and run `invoices issue`. Then send the documents that it names. A run gives each customer at most
+one invoice and one credit note. Its date is the machine's local date, unless you give `--today`.
 
-On one machine, runs may overlap. A second `issue` waits for the first if they have the same
-`issued/`. If they don't, because that folder was moved or another folder has a symbolic link to
-`history.json`, one of them may exit with 1 before it issues anything. Run that one again. There are
-these limits:
-- `issue` issues nothing while `history.json` has a hard link, as `ln` or `cp -al` makes, since a
-  save would leave the other name out of date. Share it by `ln -s`, and back it up by copying.
-- A copy of `history.json` is a separate history, so issuing from both uses numbers twice.
-- Machines that share a folder have to take turns, since a network drive's locks may not keep out a
-  run on another machine.
+The exit code is 0 if all went well, 1 if the run was refused or failed, and 2 for a wrong command
+line. A run that failed may still have issued its documents, so run it again, and send those that
+either run names.
+
+`history.json` is the record of what's been issued. Back it up by copying it, and don't edit it or
+the files in `issued/`, since every command stops if those disagree. If you know that it's a
+document's file that was changed, delete that file, and `issue` writes it again.
+
+These limits can hurt without warning:
+- Never reuse an id. Within 180 days, nothing stops it.
+- The first word after `customer` is the id, so `customer Acme Holdings Ltd` bills "Holdings Ltd".
+- Comment out all of an agreement's lines, or those that remain join the agreement above.
+- An `issue` with an earlier `--today` can change a return that's been filed.
+- A document's file can't be a link that leads out of `issued/`.
 
 ## The agreements
+The file needs one `firm` line and one `currency` line. Each line has one of these forms:
+
 | Line | Meaning |
 |-|-|
-| `firm NAME` | Who is billing. It's needed once. |
-| `currency CODE` | Printed beside each total. It's needed once. Amounts have two decimal places. |
-| `customer ID NAME` | The id is one word. The name may change, but keep the id. |
+| `firm NAME` | Who is billing. |
+| `currency CODE` | It's printed beside each total. Amounts have two decimal places. |
+| `customer ID NAME` | Who is billed. The name may change, but keep the id. |
 | `address TEXT` | A line of the address of the firm or customer just above. |
 | `terms DAYS` | The days allowed for payment, from 0 to 365, for the firm or customer just above. |
 | `pay TEXT` | A line of the firm's payment details. It goes under the firm. |
@@ -92,10 +98,10 @@ these limits:
 | `DATE cancel` | Ends the agreement. No line may be dated after it. |
 | `tax NAME` | A heading for a tax's rates, with a one-word name. It may be below the lines that use it. |
 | `DATE rate PERCENT` | The tax's rate from that day, from 0 to 100, with at most three decimals. |
-| `taxed NAME` | The tax for the firm, customer or agreement just above, but not below a dated line. |
+| `taxed NAME` | The tax for the firm, customer or agreement just above. |
 
 - A date is the first day on which its line applies, so `2026-04-01 cancel` makes March 31 the last
-  day that's charged. Dated lines may be in any order.
+  day that's charged. Dated lines may be in any order. Of two with one date, the lower comes second.
 - Indentation means nothing. A `#` begins a comment at the start of a line, or between spaces.
 - A `firm`, `customer`, `address` or `pay` line can't have a comment, and a lone `#` on one stops
   `issue` and `preview`. Write `Suite #4`, or put the comment on a line of its own. A `#` that
@@ -108,6 +114,10 @@ these limits:
 - Periods are billed in advance. One costs the average of its days' prices, to the nearest cent.
 - The file describes the past too. Editing an old price corrects every period billed at it, so for a
   price rise, add a `change`. To go from monthly to yearly, cancel and start a new agreement.
+
+## When `issue` needs an option
+What's issued can't be undone, so `issue` stops at two things that are probably slips.
+
 - Leave ended agreements in the file. If one that was billed is missing, `issue` stops, and
   `issue --credit-removed` credits all that it was ever billed, however long ago.
 - A line of a new document is *old* if its period's last day is more than 180 days before the run's
@@ -118,6 +128,8 @@ these limits:
   gives the same warnings on standard error.
 
 ## When and how to pay
+You can give payment terms and payment details under the firm:
+
 ```text
 firm Northwind Hosting
   terms 30
@@ -142,6 +154,8 @@ Pay:  Quay Bank, Bristol
 - A credit note shows neither, and editing these lines only affects later invoices.
 
 ## Tax
+Define each tax with its rates, and say with `taxed` lines which one applies:
+
 ```text
 firm Northwind Hosting
   taxed VAT
@@ -187,19 +201,29 @@ No tax on 30.00                                                     0.00
 Total tax                                                       EUR 6.00
 ```
 
-That's the invoices minus the credit notes that are dated in the range, with both ends included. The
-command doesn't read the agreements, and changes nothing. If there's no `history.json` in the
-folder, it says so and exits with 1, even for a firm that has issued nothing yet.
+That's the invoices minus the credit notes that are dated in the range, with both ends included. If
+there's no `history.json` in the folder, the command says so and exits with 1, even for a firm that
+has issued nothing yet.
 
-## What's proved, and what's tested
-The proofs stop at text and at the disk. They start from the agreements and the history as they were
-read, and end with documents that haven't been laid out or written yet. Between those two points,
-these rules are proved for every input.
+## Overlapping runs and shared folders
+On one machine, runs may overlap. A second `issue` waits for the first if they have the same
+`issued/`. If they don't, because that folder was moved or another folder has a symbolic link to
+`history.json`, one of them may exit with 1 before it issues anything. Run that one again.
+
+- `issue` issues nothing while `history.json` has a hard link, as `ln` or `cp -al` makes, since a
+  save would leave the other name out of date. To share it, use `ln -s`.
+- A copy of `history.json` is a separate history, so issuing from both uses numbers twice.
+- Machines that share a folder have to take turns, since a network drive's locks may not keep out a
+  run on another machine.
+
+## What's proved
+The proofs start from the agreements and the history as they were read, and end with documents that
+haven't been laid out or written yet. Between those two points, these rules hold for every input.
 
 Amounts:
 - After `issue` succeeds, and whenever it saves the history, each period's invoices minus credit
   notes equal its cost under the agreements, to the cent. So each customer's total is right too. A
-  period costs nothing if it isn't due by the run's date, which is `--today` or else the machine's.
+  period costs nothing if it isn't due by the run's date.
 - At those same times, each period's tax invoiced minus tax credited is its rate on its cost, to the
   nearest cent. Nothing stays billed under any other tax or rate. A period has the rate of the day
   on which it comes due.
@@ -211,8 +235,7 @@ Amounts:
   less than its cheapest.
 
 Days and periods:
-- Each day has the plan, pause or cancellation that the agreement's dated lines give it. Their order
-  only matters if two have the same date, and then the lower one comes second.
+- Each day has the plan, pause or cancellation that the agreement's dated lines give it.
 - Each period that has come due is charged once, and no other is. An agreement's periods have no gap
   or overlap. Each begins on the billing day, or on the last day of a month that's too short for it.
   Without `renewing`, the start date is the billing day.
@@ -237,39 +260,47 @@ Documents:
 - If the text that's made for `history.json` is accepted again, it gives the same documents.
 
 Safeguards:
-- Nothing is issued for a date after the machine's or before the latest document's.
+- A run has the date that was asked for, and nothing is issued for a date after the machine's or
+  before the latest document's.
 - An agreement that's missing from the file is only credited with `--credit-removed`. Any other only
   gets an old line with `--allow-old`. Neither option changes what's issued.
 - `preview` and `tax` write no file, and `tax` doesn't read the agreements. `issue` only writes the
   documents' files from a history that it has just loaded or saved, and never replaces one.
 
-These are only tested:
-- Reading the agreements: accepting the right lines, refusing the rest, such as an id that's used
-  twice, and giving each line to the right heading. That includes whose the terms and the payment
-  details are, and which `taxed` line covers each agreement. Only two steps are proved. Storing a
-  `terms` or a `pay` line changes nothing else that has been read. And once a `start` or a `change`
-  is split into words, without its comment, it's refused if it has `at` and a price twice.
-- That a name, an address or a line of payment details is printed whole, or else it's refused.
-- That a run goes ahead if it has the options that it needs, and what the warnings name.
-- That a quarter is three months and a year twelve. The proofs take that from the code's own table.
-- All that's printed: each line's period, amount, tax and explanation, which rows are shown and in
-  what order, the due date, the payment details, and a return's `Total tax`. Tests make random edits
-  and runs, and compare that text with a separate day-by-day model.
-- That `tax` uses the range that you gave, and goes ahead whenever there's a sound history.
-- That a folder from before there was tax or payment terms still opens, and that its documents count
-  as untaxed.
-- That a preview shows what a run issues, and that a run gives a customer at most one invoice and
-  one credit note.
-- That each document gets its file, and that the saved history reaches the disk and is what the next
-  run loads. So these are tested too: that a rerun issues nothing, and that no later run loses a
-  document or uses its number again.
-- That a kill, a power cut or a failing disk loses and repeats nothing. Nor do overlapping runs,
-  even if `issued/` is moved or swapped meanwhile, or folders share `history.json` by a link.
-- That each document is named in some run's output, even if runs fail or are cut off.
-- The machine's local date, the other refusals in NOTES.md, and a run of 2,000 customers with ten
-  years to catch up on, which is then all taxed and added up for a return.
+Two steps of reading the agreements are proved too:
+- Storing a `terms` line changes only the terms, and storing a `pay` line only the payment details.
+- Once a `start` or a `change` is split into words, without its comment, it's refused if it has `at`
+  and a price twice.
 
-Checked on each run:
+## What's only tested
+- The rest of reading the agreements is only tested: accepting the right lines, refusing the others,
+  such as an id that's in the file twice, and giving each line to the right heading. That includes
+  whose the terms and the payment details are, and which `taxed` line covers each agreement.
+- So is all that's printed: each line's period, amount, tax and explanation, which rows are shown
+  and in what order, the due date, the payment details, and a return's `Total tax`. Tests make
+  random edits and runs, and compare that text with a separate day-by-day model.
+
+Tests, and no proofs, also show these things:
+- A name, an address or a line of payment details is printed whole, or else it's refused.
+- A run goes ahead if it has the options that it needs, and its warnings name the right agreements.
+- A quarter is three months and a year twelve. The proofs take that from the code's own table.
+- `tax` uses the range that you gave, and goes ahead whenever there's a sound history.
+- A folder from before there was tax or payment terms still opens, and its documents count as
+  untaxed.
+- A preview shows what a run issues, and no customer gets two documents of one kind from a run.
+- Each document gets its file, and the saved history reaches the disk and is what the next run
+  loads. So it's only tested that a rerun issues nothing, and that no later run loses a document or
+  uses its number again.
+- A kill, a power cut or a failing disk loses and repeats nothing. Nor do overlapping runs, even if
+  `issued/` is moved or swapped meanwhile, or folders share `history.json` by a link.
+- Each document is named in some run's output, even if runs fail or are cut off.
+- The machine's local date is read correctly, and the other refusals in NOTES.md are made.
+- A run can bill 2,000 customers with ten years to catch up on, and all of that can then be taxed
+  and added up for a return.
+
+To run the proofs, use `stet prove --thorough`. For the tests, use `stet test --thorough --scripts`.
+
+## What's checked on each run
 - `history.json` matches its checksum, and its numbers are in sequence.
 - Each document's file in `issued/` has a record there, and is just what that record says.
 - Before a save, `history.json` has no hard link, and hasn't changed since the run read it.
